@@ -1,0 +1,71 @@
+fn steps(from: Size, to: Size, time: Seconds) -> Walkway {
+  Walkway { from, to, time, is_step_free: false, is_one_way: false }
+}
+
+fn lift(from: Size, to: Size, time: Seconds) -> Walkway {
+  Walkway { ..steps(from, to, time), is_step_free: true }
+}
+
+test "a step-free path goes round the stairs" {
+  underpass = 2
+  layout =
+    Layout.new(2, 3, [steps(0, underpass, 30), lift(0, underpass, 90), lift(underpass, 1, 45)])
+  expect layout.walk_time(0, 1, :stairs) == 75
+  expect layout.walk_time(1, 0, :step_free) == 135
+}
+
+test "staying on a platform takes no time, and one without walkways can't be reached" {
+  layout = Layout.new(2, 2, [])
+  access = each(Access.all)
+  expect layout.walk_time(1, 1, access) == 0
+  expect layout.walk_time(0, 1, access) is none
+}
+
+test "a one-way walkway doesn't lead back" {
+  layout = Layout.new(2, 2, [Walkway { ..steps(0, 1, 20), is_one_way: true }])
+  expect layout.walk_time(0, 1, :stairs) == 20
+  expect layout.walk_time(1, 0, :stairs) is none
+}
+
+test "the longest walkways add up exactly" {
+  layout = Layout.new(3, 3, [lift(0, 1, 0xffff_ffff), lift(1, 2, 0xffff_ffff)])
+  expect layout.walk_time(0, 2, :step_free) == 0x1_ffff_fffe
+}
+
+type Place = Int where 0 <= it < 5
+data Link { from: Place, to: Place, time: u8, is_step_free: Bool, is_one_way: Bool }
+
+// Tries every path of up to `hops` walkways.
+fn quickest_by_search(links: [Link], from: Int, to: Int, hops: Int) -> Int? {
+  if from == to { return 0 }
+  if hops == 0 { return none }
+  [0, 1, 2, 3, 4]
+    .filter_map(next => {
+      first = try links
+        .filter(
+          l => (l.from, l.to) == (from, next) or not l.is_one_way and (l.to, l.from) == (from, next)
+        )
+        .map(l => Int(l.time))
+        .min()
+      first + try quickest_by_search(links, next, to, hops - 1)
+    })
+    .min()
+}
+
+test "walking times match a search of every path" (links: List<Link>) {
+  layout = Layout.new(3, 5, links.map(l => Walkway {
+    from: l.from,
+    to: l.to,
+    time: l.time,
+    is_step_free: l.is_step_free,
+    is_one_way: l.is_one_way,
+  }))
+
+  level = links.filter(link => link.is_step_free)
+  for from in 0..3 {
+    for to in 0..3 {
+      expect layout.walk_time(from, to, :stairs) == quickest_by_search(links, from, to, 4)
+      expect layout.walk_time(from, to, :step_free) == quickest_by_search(level, from, to, 4)
+    }
+  }
+}
