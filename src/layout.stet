@@ -49,6 +49,7 @@ fn quickest_walks(platform_count: Size, place_count: Size, walkways: [Walkway]) 
     else panic("walkways join known places, and there are fewer than 2^30 of each")
 
   List.filled_by(platform_count, from => {
+    // allow(slow-guard): the list that it checks has one item.
     paths = network.shortest_paths([from], times)
     List.filled_by(platform_count, to => paths.cost(to).map(cost => Size(cost)))
   })

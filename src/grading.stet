@@ -1,0 +1,101 @@
+// The rule that grades one connection, from its wait, its walk and the feeder's past delays.
+import json { Json }
+import ./clock { Offset, Seconds }
+
+pub type Percent = Int where 0 <= it <= 100
+
+// What makes a good transfer. A connection that's exactly at a limit meets it.
+pub data Criteria {
+  min_spare_seconds: Seconds,     // With less time left after the walk, it's tight.
+  min_made_percent: Percent,      // If it survives fewer of the recorded delays, it's tight.
+  slow_after_seconds: Seconds,    // With a longer wait, it's slow.
+  broken_after_seconds: Seconds,  // With a longer wait, it's broken.
+}
+  where slow_after_seconds <= broken_after_seconds,
+    "slow_after_seconds can't be above broken_after_seconds"
+
+Criteria is Json
+
+// From best to worst.
+pub type Grade = comfortable | tight | slow | broken
+
+pub fn Grade.is_better_than(self, other: Grade) -> Bool { Int(self) < Int(other) }
+
+// Why a connection has its grade. If several apply, the one that's listed first is given.
+pub table Reason | grade: Grade | message: Str {
+  no_path        | :broken      | "no path"
+  too_short      | :broken      | "shorter than the walk"
+  too_long       | :broken      | "wait over the limit"
+  long_wait      | :slow        | "long wait"
+  little_spare   | :tight       | "little time to spare"
+  often_missed   | :tight       | "often missed"
+  all_met        | :comfortable | ""
+}
+
+pub data Assessment {
+  reason: Reason,
+  walk: Size?,    // This is none if there's no path.
+  made: Size,     // The recorded delays with which the passenger still reaches the train.
+  samples: Size,  // All the recorded delays.
+}
+
+pub fn Assessment.grade(self) -> Grade { @reason.grade }
+
+// `wait` runs from the arrival to the departure, so it includes the walk.
+pub fn assess(wait: Size, walk: Size?, delays: [Offset], criteria: Criteria) -> Assessment {
+  // A connection shorter than its walking time is never accepted.
+  claim if result.grade() != :broken { walk is some(time) and time <= wait }
+
+  claim result.walk == walk and result.samples == delays.size
+  claim result.made == if walk is some(time) { survived(wait, time, delays) } else { 0 }
+  claim result.grade() == deserved_grade(wait, walk, delays, criteria)
+
+  samples = delays.size
+  walk_time = walk else return Assessment { reason: :no_path, walk, made: 0, samples }
+  spare = wait - walk_time
+  made = delays.count(delay => delay <= spare)
+  reason: Reason = if spare < 0 {
+    :too_short
+  } else if wait > criteria.broken_after_seconds {
+    :too_long
+  } else if wait > criteria.slow_after_seconds {
+    :long_wait
+  } else if spare < criteria.min_spare_seconds {
+    :little_spare
+  } else if made * 100 < samples * criteria.min_made_percent {
+    :often_missed
+  } else {
+    :all_met
+  }
+
+  Assessment { reason, walk, made, samples }
+}
+
+// The grades as README.md defines them.
+pub spec fn deserved_grade(wait: Int, walk: Size?, delays: [Offset], criteria: Criteria) -> Grade {
+  time = walk else return :broken
+  if not time <= wait <= criteria.broken_after_seconds { return :broken }
+  if wait > criteria.slow_after_seconds { return :slow }
+  has_margin = time + criteria.min_spare_seconds <= wait
+  is_reliable = 100 * survived(wait, time, delays) >= criteria.min_made_percent * delays.size
+  if has_margin and is_reliable { :comfortable } else { :tight }
+}
+
+pub spec fn survived(wait: Int, walk: Int, delays: [Offset]) -> Int {
+  delays.count(delay => delay + walk <= wait)
+}
+
+// Closing a shortcut can't make a connection look better.
+pub proof fn longer_walk_is_no_better(
+  wait: Size,
+  short: Size,
+  long: Size,
+  delays: [Offset],
+  criteria: Criteria,
+) {
+  require short <= long
+
+  claim not assess(wait, long, delays, criteria)
+    .grade()
+    .is_better_than(assess(wait, short, delays, criteria).grade())
+}
