@@ -1,0 +1,61 @@
+// What a scheduler supplies, with everything referred to by name. Build a Plan in code or read one
+// from JSON, and pass it to `Timetable.new`, which checks that the names fit together.
+import json { Json }
+import ./clock { Offset, Period, Seconds }
+
+pub data Plan {
+  period: Interval = Interval { seconds: 3600 },
+  stations: List<Station>,
+  trains: List<Train>,
+}
+
+pub data Station {
+  name: Text,
+  platforms: List<Text>,
+  places: List<Text> = [],  // Where else walkways meet, such as an underpass.
+  walkways: List<Walkway> = [],
+}
+
+// `step_free` has no default, since a wrong guess would strand someone.
+pub data Walkway { from: Text, to: Text, seconds: Seconds, step_free: Bool, one_way: Bool = false }
+
+// One line in one direction. Its stops give the times of any one run.
+pub data Train { name: Text, interval: Interval, stops: List<Stop> }
+
+pub data Stop {
+  station: Text,
+  platform: Text,
+  arrives: Time? = none,
+  departs: Time? = none,
+  delay_seconds: List<Offset> = [],  // How late it arrived on past days.
+}
+
+// A time since the start of the period, which is written as "28" or "28:30".
+pub data Time { seconds: Seconds }
+
+// The time between repeats, which is written in the same way.
+pub data Interval { seconds: Period }
+
+Plan is Json
+Train is Json { interval as "every" }
+
+Time is Shown {
+  fn text(self) -> Text { clock.show(@seconds) }
+}
+
+Time is FromText {
+  misfit = "must be minutes, or minutes and seconds such as 28:30"
+  fn read(text: Str) -> Time? { Time { seconds: try clock.parse(text) } }
+}
+
+Interval is Shown {
+  fn text(self) -> Text { clock.show(@seconds) }
+}
+
+Interval is FromText {
+  misfit = "must be minutes, or minutes and seconds, from 0:01 to 1440:00"
+  fn read(text: Str) -> Interval? { Interval { seconds: try Period.of(try clock.parse(text)) } }
+}
+
+// A misspelled field is refused, since ignoring it could change a grade.
+pub fn from_json(source: [u8]) -> Plan { json.decode_strict<Plan>(source) }

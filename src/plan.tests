@@ -1,0 +1,29 @@
+fn with_train(fields: Str) -> Text {
+  `{"stations": [], "trains": [{"name": "S1", ` + fields + `}]}`
+}
+
+test "times are read as minutes and seconds, and the period is an hour unless it's given" {
+  plan = from_json(
+    with_train(`"every": "30", "stops": [{"station": "Bern", "platform": "1", "arrives": "58:30"}]`)
+  )
+  expect plan.period.seconds == 3600
+  expect plan.trains[0].interval.seconds == 1800
+  expect plan.trains[0].stops
+    == [Stop { station: "Bern", platform: "1", arrives: Time { seconds: 3510 } }]
+}
+
+test "a train repeats at least once a day, and not all the time" {
+  expect from_json(
+    with_train(`"stops": [], "every": ` + each(`"0"`, `"1440:01"`, `"soon"`, "30"))
+  ) fails json.Error { path: "trains[0].every", .. }
+}
+
+test "a misspelled field is refused" {
+  expect from_json(with_train(`"every": "30", "stops": [], "stosp": []`)) fails json.Error { .. }
+}
+
+test "a walkway has to say whether it's step-free" {
+  source = `{"trains": [], "stations": [{"name": "Bern", "platforms": ["1", "2"], `
+    + `"walkways": [{"from": "1", "to": "2", "seconds": 60}]}]}`
+  expect from_json(source) fails json.Error { path: "stations[0].walkways[0].step_free", .. }
+}
