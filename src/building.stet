@@ -1,0 +1,125 @@
+// Checks a plan, and turns its names into ids.
+part of timetable
+
+// A mistake in a plan. `context` says where it is, as in `train "S1" at "Bern"`.
+pub data Mistake { context: Text, fault: Fault }
+
+pub type Fault =
+  | repeated_name(Text)
+  | unknown_station
+  | unknown_platform(Text)
+  | unknown_place(Text)
+  | walkway_to_itself(Text)
+  | uneven_interval
+  | stop_without_times
+  | delays_without_arrival
+
+Mistake is Shown {
+  fn text(self) -> Text { "{@context}: {@fault.message()}" }
+}
+
+fn Fault.message(self) -> Text {
+  match self {
+    :repeated_name(name) => "\"{name}\" is listed twice"
+    :unknown_station => "there's no such station"
+    :unknown_platform(name) => "there's no platform \"{name}\""
+    :unknown_place(name) => "there's no platform or place \"{name}\""
+    :walkway_to_itself(name) => "a walkway leads from \"{name}\" to itself"
+    :uneven_interval => "its interval doesn't divide the period"
+    :stop_without_times => "it neither arrives nor departs"
+    :delays_without_arrival => "it has recorded delays, but no arrival"
+  }
+}
+
+pub fn Timetable.new(given: Plan) -> Timetable {
+  station_positions = positions(given.stations.map(station => station.name), "stations")
+  _ = positions(given.trains.map(train => train.name), "trains")
+  var timetable = Timetable {
+    period: given.period.seconds,
+    stations: given.stations.map(station => station_without_trains(station)),
+    trains: [],
+  }
+
+  for train in given.trains { timetable.add_train(train, station_positions) }
+  timetable
+}
+
+// Maps each name to its position, and fails if one is repeated.
+fn positions(names: [Text], context: Str) -> Map<Text, Size> {
+  var found = Map<Text, Size>()
+  for position, name in names {
+    if found.has(name) { fail Mistake { context, fault: :repeated_name(name) } }
+    found[name] = position
+  }
+
+  found
+}
+
+fn station_without_trains(given: plan.Station) -> Station {
+  context = "station \"{given.name}\""
+  places = positions(given.platforms + given.places, context)
+  walkways = given.walkways.map(walkway => {
+    from = places.get(walkway.from)
+      else fail Mistake { context, fault: :unknown_place(walkway.from) }
+    to = places.get(walkway.to) else fail Mistake { context, fault: :unknown_place(walkway.to) }
+
+    // It would have no effect, though its author may have meant it as a least time to change.
+    if from == to {
+      fail Mistake { context, fault: :walkway_to_itself(walkway.from) }
+    }
+
+    layout.Walkway {
+      from,
+      to,
+      time: walkway.seconds,
+      is_step_free: walkway.step_free,
+      is_one_way: walkway.one_way,
+    }
+  })
+
+  Station {
+    name: given.name,
+    platforms: given.platforms,
+    layout: Layout.new(given.platforms.size, places.size, walkways),
+    arrivals: [],
+    departures: [],
+  }
+}
+
+fn Timetable.add_train(edit self, given: plan.Train, station_positions: Map<Text, Size>) {
+  interval = given.interval.seconds
+  if @period % interval != 0 {
+    fail Mistake { context: "train \"{given.name}\"", fault: :uneven_interval }
+  }
+
+  @trains.push(Train { name: given.name, interval })
+  train = TrainId.at(@trains, @trains.size - 1)
+  for stop in given.stops {
+    {
+      position = station_positions.get(stop.station) else fail Fault.unknown_station
+      @stations[position].add_stop(stop, train, interval, @period)
+    } catch fault {
+      fail Mistake { context: "train \"{given.name}\" at \"{stop.station}\"", fault }
+    }
+  }
+}
+
+fn Station.add_stop(edit self, stop: plan.Stop, train: TrainId, interval: Period, period: Period) {
+  platform = @platforms.find(stop.platform) else fail Fault.unknown_platform(stop.platform)
+  if stop.arrives is none and stop.departs is none { fail Fault.stop_without_times }
+  if stop.arrives is none and not stop.delay_seconds.is_empty() {
+    fail Fault.delays_without_arrival
+  }
+
+  if stop.arrives is some(arrives) {
+    delays = Frozen.of(copy stop.delay_seconds)
+    for run in 0..period / interval {
+      time = arrives.seconds % interval + run * interval
+      @arrivals.push(Arrival { train, platform, time, delays })
+    }
+  }
+
+  if stop.departs is some(departs) {
+    @departures.push(Departure { train, platform, time: departs.seconds })
+  }
+}

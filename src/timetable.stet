@@ -1,0 +1,45 @@
+// A plan that has been checked, and arranged by station. `Timetable.new` makes one.
+part building
+
+import ./clock { Offset, Period, Seconds }
+import ./layout { Access, Layout }
+import ./plan { Plan }
+
+pub type StationId = index of Timetable.stations
+pub type TrainId = index of Timetable.trains
+
+pub type Timetable {
+  pub readonly period: Period,
+  pub readonly stations: List<Station>,
+  pub readonly trains: List<Train>,
+}
+
+// Its interval divides the period.
+pub data Train { name: Text, interval: Period }
+
+pub data Station {
+  name: Text,
+  platforms: List<Text>,
+  layout: Layout,
+  arrivals: List<Arrival>,
+  departures: List<Departure>,
+}
+
+// One run's arrival, so a half-hourly train has two in an hour. They share their recorded delays.
+pub data Arrival { train: TrainId, platform: Size, time: Seconds, delays: Frozen<List<Offset>> }
+
+// This stands for all the runs: one leaves at `time`, and the others whole intervals from it.
+pub data Departure { train: TrainId, platform: Size, time: Seconds }
+
+pub fn Timetable.find_station(self, name: Str) -> StationId? {
+  StationId.at(@stations, try @stations.find_where(station => station.name == name))
+}
+
+pub fn Timetable.find_train(self, name: Str) -> TrainId? {
+  TrainId.at(@trains, try @trains.find_where(train => train.name == name))
+}
+
+// Returns the walking time from an arrival's platform to a departure's, or none if there's no path.
+pub fn Station.walk_time(self, from: Arrival, to: Departure, access: Access) -> Size? {
+  @layout.walk_time(from.platform, to.platform, access)
+}
