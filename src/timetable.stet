@@ -43,3 +43,22 @@ pub fn Timetable.find_train(self, name: Str) -> TrainId? {
 pub fn Station.walk_time(self, from: Arrival, to: Departure, access: Access) -> Size? {
   @layout.walk_time(from.platform, to.platform, access)
 }
+
+// Returns the time from an arrival to the first run of a departure that leaves at least
+// `earliest` seconds after it.
+pub fn Timetable.wait(self, from: Arrival, to: Departure, earliest: Size) -> Size {
+  claim result >= earliest and @leaves_after(from, to, result)
+  claim every sooner in earliest..result { not @leaves_after(from, to, sooner) }
+
+  earliest + clock.wait_for(to.time, @trains[to.train].interval, now: from.time + earliest)
+}
+
+// Whether a run of the departure leaves exactly this long after the arrival.
+pub spec fn Timetable.leaves_after(self, from: Arrival, to: Departure, seconds: Int) -> Bool {
+  clock.happens_at(from.time + seconds, to.time, @trains[to.train].interval)
+}
+
+// Returns the time in the period, such as the time past the hour, this long after an arrival.
+pub fn Timetable.time_after(self, from: Arrival, seconds: Size) -> Seconds {
+  (from.time + seconds).floor_mod(@period)
+}

@@ -1,0 +1,53 @@
+import ./plan
+import ./samples { arriving, at_olten, departing, train }
+
+fn transfers_between(trains: [plan.Train]) -> List<Transfer> {
+  timetable = Timetable.new(at_olten(trains))
+  at_station(timetable, StationId.at(timetable.stations, 0))
+}
+
+test "the lift misses a train that the stairs catch, across the end of the hour" {
+  found = transfers_between([
+    train("IC", "60", [arriving("1", "58")]),
+    train("S1", "30", [departing("2", "01")]),
+  ])
+  expect found.size == 1
+  expect found[0].stairs == Catch { walk: 120, wait: 180 }
+  expect found[0].step_free == Catch { walk: 300, wait: 1980 }
+}
+
+test "a train is caught if it leaves in the second that the walk ends, but not a second before" {
+  found = transfers_between([
+    train("IC", "60", [arriving("1", "10")]),
+    train("S1", "60", [departing("2", "12:00")]),
+    train("S2", "60", [departing("2", "11:59")]),
+  ])
+  expect found.map(transfer => transfer.stairs?.wait) == [120, 3719]
+}
+
+test "a walk may take longer than the interval between trains" {
+  found = transfers_between([
+    train("IC", "60", [arriving("1", "0")]),
+    train("Tram", "2", [departing("2", "0")]),
+  ])
+  expect found[0].step_free == Catch { walk: 300, wait: 360 }
+}
+
+test "nothing is caught step-free on a platform that only has stairs" {
+  found = transfers_between([
+    train("IC", "60", [arriving("1", "10")]),
+    train("S1", "60", [departing("3", "20")]),
+  ])
+  expect found[0].stairs == Catch { walk: 180, wait: 600 }
+  expect found[0].step_free is none
+}
+
+test "every run's arrival is listed in order of time, and staying aboard isn't a transfer" {
+  found = transfers_between([
+    train("IC", "30", [plan.Stop { ..arriving("1", "55"), departs: samples.time("57") }]),
+    train("RE", "60", [arriving("1", "40")]),
+    train("S1", "60", [departing("1", "0")]),
+  ])
+  expect found.map(transfer => (transfer.from.time / 60, Int(transfer.to.train)))
+    == [(25, 2), (40, 0), (40, 2), (55, 2)]
+}
