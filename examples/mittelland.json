@@ -1,0 +1,44 @@
+{
+  "period": "60:00",
+  "stations": [
+    {
+      "name": "Olten",
+      "platforms": ["4", "7", "12"],
+      "places": ["underpass"],
+      "walkways": [
+        {"from": "4", "to": "underpass", "seconds": 60, "step_free": false},
+        {"from": "4", "to": "underpass", "seconds": 120, "step_free": true},
+        {"from": "7", "to": "underpass", "seconds": 45, "step_free": false},
+        {"from": "7", "to": "underpass", "seconds": 100, "step_free": true},
+        {"from": "12", "to": "underpass", "seconds": 90, "step_free": false}
+      ]
+    },
+    {
+      "name": "Zofingen",
+      "platforms": ["1", "3"],
+      "walkways": [{"from": "1", "to": "3", "seconds": 90, "step_free": true}]
+    }
+  ],
+  "trains": [
+    {
+      "name": "IC5",
+      "every": "30",
+      "stops": [
+        {
+          "station": "Olten", "platform": "7", "arrives": "28", "departs": "30",
+          "delay_seconds": [-15, 0, 0, 10, 20, 25, 40, 55, 70, 150]
+        }
+      ]
+    },
+    {
+      "name": "S8",
+      "every": "30",
+      "stops": [
+        {"station": "Olten", "platform": "4", "departs": "01"},
+        {"station": "Zofingen", "platform": "1", "arrives": "09", "delay_seconds": [0, 5, 20, 30]}
+      ]
+    },
+    {"name": "RE12", "every": "60", "stops": [{"station": "Olten", "platform": "12", "departs": "11"}]},
+    {"name": "S28", "every": "30", "stops": [{"station": "Zofingen", "platform": "3", "departs": "13"}]}
+  ]
+}
