@@ -1,5 +1,11 @@
 {
   "period": "60:00",
+  "criteria": {
+    "min_spare_seconds": 60,
+    "min_made_percent": 90,
+    "slow_after_seconds": 600,
+    "broken_after_seconds": 1200
+  },
   "stations": [
     {
       "name": "Olten",
@@ -26,7 +32,7 @@
       "stops": [
         {
           "station": "Olten", "platform": "7", "arrives": "28", "departs": "30",
-          "delay_seconds": [-15, 0, 0, 10, 20, 25, 40, 55, 70, 150]
+          "delay_seconds": [-15, 0, 0, 10, 20, 25, 40, 55, 90, 150]
         }
       ]
     },
@@ -40,5 +46,10 @@
     },
     {"name": "RE12", "every": "60", "stops": [{"station": "Olten", "platform": "12", "departs": "11"}]},
     {"name": "S28", "every": "30", "stops": [{"station": "Zofingen", "platform": "3", "departs": "13"}]}
+  ],
+  "promises": [
+    {"station": "Olten", "from": "IC5", "to": "S8"},
+    {"station": "Olten", "from": "IC5", "to": "RE12", "arrives": "58"},
+    {"station": "Zofingen", "from": "S8", "to": "S28"}
   ]
 }

@@ -13,6 +13,12 @@ pub type Fault =
   | uneven_interval
   | stop_without_times
   | delays_without_arrival
+  | unknown_train(Text)
+  | promise_to_itself
+  | no_arrival
+  | no_arrival_at(Seconds)
+  | no_departure
+  | several_departures
 
 Mistake is Shown {
   fn text(self) -> Text { "{@context}: {@fault.message()}" }
@@ -28,19 +34,34 @@ fn Fault.message(self) -> Text {
     :uneven_interval => "its interval doesn't divide the period"
     :stop_without_times => "it neither arrives nor departs"
     :delays_without_arrival => "it has recorded delays, but no arrival"
+    :unknown_train(name) => "there's no train \"{name}\""
+    :promise_to_itself => "it needs two different trains"
+    :no_arrival => "the feeder doesn't arrive there"
+    :no_arrival_at(time) => "the feeder doesn't arrive there at {clock.show(time)}"
+    :no_departure => "the onward train doesn't depart from there"
+    :several_departures => "the onward train departs from there more than once in a run"
   }
 }
 
 pub fn Timetable.new(given: Plan) -> Timetable {
   station_positions = positions(given.stations.map(station => station.name), "stations")
-  _ = positions(given.trains.map(train => train.name), "trains")
+  train_positions = positions(given.trains.map(train => train.name), "trains")
   var timetable = Timetable {
     period: given.period.seconds,
+    criteria: given.criteria,
     stations: given.stations.map(station => station_without_trains(station)),
     trains: [],
+    connections: [],
   }
 
   for train in given.trains { timetable.add_train(train, station_positions) }
+  for promise in given.promises {
+    timetable.add_promise(promise, station_positions, train_positions) catch fault {
+      context = "promise from \"{promise.from}\" to \"{promise.to}\" at \"{promise.station}\""
+      fail Mistake { context, fault }
+    }
+  }
+
   timetable
 }
 
@@ -122,4 +143,31 @@ fn Station.add_stop(edit self, stop: plan.Stop, train: TrainId, interval: Period
   if stop.departs is some(departs) {
     @departures.push(Departure { train, platform, time: departs.seconds })
   }
+}
+
+fn Timetable.add_promise(
+  edit self,
+  promise: plan.Promise,
+  station_positions: Map<Text, Size>,
+  train_positions: Map<Text, Size>,
+) {
+  position = station_positions.get(promise.station) else fail Fault.unknown_station
+  feeder = train_positions.get(promise.from) else fail Fault.unknown_train(promise.from)
+  onward = train_positions.get(promise.to) else fail Fault.unknown_train(promise.to)
+  if feeder == onward { fail Fault.promise_to_itself }
+
+  var arrivals = @stations[position].arrivals.filter(from => Int(from.train) == feeder)
+  if arrivals.is_empty() { fail Fault.no_arrival }
+  if promise.arrives is some(arrives) {
+    arrivals.retain(from => from.time == arrives.seconds % @period)
+    if arrivals.is_empty() { fail Fault.no_arrival_at(arrives.seconds) }
+  }
+
+  // Two departures in one run go on to different places, so neither can stand in for the other.
+  departures = @stations[position].departures.filter(to => Int(to.train) == onward)
+  if departures.size > 1 { fail Fault.several_departures }
+  to = departures.first() else fail Fault.no_departure
+
+  station = StationId.at(@stations, position)
+  for from in arrivals { @connections.push(Connection { station, from, to }) }
 }

@@ -1,9 +1,4 @@
-const criteria = Criteria {
-  min_spare_seconds: 60,
-  min_made_percent: 75,
-  slow_after_seconds: 600,
-  broken_after_seconds: 1200,
-}
+import ./samples { criteria }
 
 // The reason for a wait's grade, when the walk takes three minutes.
 fn reason_for(wait: Size, delays: [Offset] = []) -> Reason {

@@ -2,11 +2,14 @@
 // from JSON, and pass it to `Timetable.new`, which checks that the names fit together.
 import json { Json }
 import ./clock { Offset, Period, Seconds }
+import ./grading { Criteria }
 
 pub data Plan {
   period: Interval = Interval { seconds: 3600 },
+  criteria: Criteria,
   stations: List<Station>,
   trains: List<Train>,
+  promises: List<Promise> = [],
 }
 
 pub data Station {
@@ -29,6 +32,10 @@ pub data Stop {
   departs: Time? = none,
   delay_seconds: List<Offset> = [],  // How late it arrived on past days.
 }
+
+// A connection from one train to another. It covers every arrival of `from` at the station, unless
+// `arrives` picks one, as it has to where a half-hourly train feeds an hourly one.
+pub data Promise { station: Text, from: Text, to: Text, arrives: Time? = none }
 
 // A time since the start of the period, which is written as "28" or "28:30".
 pub data Time { seconds: Seconds }

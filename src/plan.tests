@@ -1,5 +1,8 @@
+const criteria_json = `"criteria": {"min_spare_seconds": 60, "min_made_percent": 90, `
+  + `"slow_after_seconds": 600, "broken_after_seconds": 1200}, `
+
 fn with_train(fields: Str) -> Text {
-  `{"stations": [], "trains": [{"name": "S1", ` + fields + `}]}`
+  `{` + criteria_json + `"stations": [], "trains": [{"name": "S1", ` + fields + `}]}`
 }
 
 test "times are read as minutes and seconds, and the period is an hour unless it's given" {
@@ -23,7 +26,15 @@ test "a misspelled field is refused" {
 }
 
 test "a walkway has to say whether it's step-free" {
-  source = `{"trains": [], "stations": [{"name": "Bern", "platforms": ["1", "2"], `
+  source = `{`
+    + criteria_json
+    + `"trains": [], "stations": [{"name": "Bern", "platforms": ["1", "2"], `
     + `"walkways": [{"from": "1", "to": "2", "seconds": 60}]}]}`
   expect from_json(source) fails json.Error { path: "stations[0].walkways[0].step_free", .. }
+}
+
+test "criteria that contradict each other are refused" {
+  expect from_json(
+    with_train(`"every": "30", "stops": []`).replace("1200", "599")
+  ) fails json.Error { path: "criteria", .. }
 }

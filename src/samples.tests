@@ -1,6 +1,14 @@
 // Small plans for the tests of other modules.
 import ./clock
-import ./plan { Interval, Plan, Stop, Time }
+import ./grading { Criteria }
+import ./plan { Interval, Plan, Promise, Stop, Time }
+
+pub const criteria = Criteria {
+  min_spare_seconds: 60,
+  min_made_percent: 75,
+  slow_after_seconds: 600,
+  broken_after_seconds: 1200,
+}
 
 pub fn time(text: Str) -> Time {
   Time { seconds: clock.parse(text) else panic("that's a time") }
@@ -18,8 +26,10 @@ pub fn departing(platform: Str, at: Str) -> Stop {
   Stop { station: "Olten", platform, departs: time(at) }
 }
 
+pub fn promise(from: Str, to: Str) -> Promise { Promise { station: "Olten", from, to } }
+
 // From platform 1, platform 2 takes 2:00 by stairs and 5:00 by lift, and 3 only has stairs.
-pub fn at_olten(trains: [plan.Train]) -> Plan {
+pub fn at_olten(trains: [plan.Train], promises: [Promise] = []) -> Plan {
   olten = plan.Station {
     name: "Olten",
     platforms: ["1", "2", "3"],
@@ -32,5 +42,5 @@ pub fn at_olten(trains: [plan.Train]) -> Plan {
     ],
   }
 
-  Plan { stations: [olten], trains }
+  Plan { criteria, stations: [olten], trains, promises }
 }

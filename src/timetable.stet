@@ -2,6 +2,7 @@
 part building
 
 import ./clock { Offset, Period, Seconds }
+import ./grading { Criteria }
 import ./layout { Access, Layout }
 import ./plan { Plan }
 
@@ -10,8 +11,10 @@ pub type TrainId = index of Timetable.trains
 
 pub type Timetable {
   pub readonly period: Period,
+  pub readonly criteria: Criteria,
   pub readonly stations: List<Station>,
   pub readonly trains: List<Train>,
+  pub readonly connections: List<Connection>,
 }
 
 // Its interval divides the period.
@@ -30,6 +33,9 @@ pub data Arrival { train: TrainId, platform: Size, time: Seconds, delays: Frozen
 
 // This stands for all the runs: one leaves at `time`, and the others whole intervals from it.
 pub data Departure { train: TrainId, platform: Size, time: Seconds }
+
+// A promise to the passengers of one arrival.
+pub data Connection { station: StationId, from: Arrival, to: Departure }
 
 pub fn Timetable.find_station(self, name: Str) -> StationId? {
   StationId.at(@stations, try @stations.find_where(station => station.name == name))

@@ -1,4 +1,4 @@
-import ./samples { arriving, at_olten, departing, train }
+import ./samples { arriving, at_olten, departing, promise, time, train }
 
 fn mistake_in(given: Plan) -> Text {
   _ = Timetable.new(given) catch mistake { return "{mistake}" }
@@ -54,4 +54,41 @@ test "a stop has a known platform and a time" {
     == `train "IC" at "Olten": it neither arrives nor departs`
   expect mistake_at(plan.Stop { ..departing("1", "5"), delay_seconds: [30] })
     == `train "IC" at "Olten": it has recorded delays, but no arrival`
+}
+
+fn promising(promised: plan.Promise) -> Plan {
+  trains = [
+    train("IC", "30", [arriving("1", "28")]),
+    train("S1", "60", [departing("2", "3")]),
+    train("Loop", "60", [departing("2", "3"), arriving("2", "20"), departing("2", "21")]),
+  ]
+
+  at_olten(trains, [promised])
+}
+
+fn promised_minutes(promised: plan.Promise) -> List<Int> {
+  Timetable.new(promising(promised)).connections.map(connection => connection.from.time / 60)
+}
+
+test "a promise covers every arrival, unless it picks one" {
+  expect promised_minutes(promise("IC", "S1")) == [28, 58]
+  expect promised_minutes(plan.Promise { ..promise("IC", "S1"), arrives: time(each("58", "118")) })
+    == [58]
+}
+
+fn fault_in(promised: plan.Promise) -> Fault? {
+  _ = Timetable.new(promising(promised)) catch mistake { return mistake.fault }
+  none
+}
+
+test "a promise that can't be graded is refused, and not left out" {
+  expect fault_in(plan.Promise { ..promise("IC", "S1"), station: "Bern" }) == :unknown_station
+  expect fault_in(promise("IR", "S1")) == :unknown_train("IR")
+  expect fault_in(promise("IC", "S2")) == :unknown_train("S2")
+  expect fault_in(promise("IC", "IC")) == :promise_to_itself
+  expect fault_in(promise("S1", "IC")) == :no_arrival
+  expect fault_in(promise("Loop", "IC")) == :no_departure
+  expect fault_in(promise("IC", "Loop")) == :several_departures
+  expect mistake_in(promising(plan.Promise { ..promise("IC", "S1"), arrives: time("29") }))
+    == `promise from "IC" to "S1" at "Olten": the feeder doesn't arrive there at 29:00`
 }
