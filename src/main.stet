@@ -2,6 +2,7 @@
 import cli
 import io
 import system
+import ./connections
 import ./plan
 import ./report
 import ./timetable { Timetable, TrainId }
@@ -9,6 +10,7 @@ import ./transfers
 
 // Grades the transfers in a repeating railway timetable. Times are minutes:seconds.
 type Command =
+  | grade(plan: cli.File)                             // grade every promised connection
   | transfers(plan: cli.File, station: Text, Filter)  // list the trains that passengers could catch
 
 data Filter {
@@ -37,6 +39,10 @@ fn train_named(timetable: Timetable, name: Str) -> TrainId {
     else fail Failure { exit_code: bad_request, message: "there's no train \"{name}\"" }
 }
 
+fn list_grades(timetable: Timetable) -> Text {
+  report.grade_table(timetable, connections.grade_all(timetable))
+}
+
 fn list_transfers(timetable: Timetable, name: Str, filter: Filter) -> Text {
   station = timetable.find_station(name)
     else fail Failure { exit_code: bad_request, message: "there's no station \"{name}\"" }
@@ -51,6 +57,7 @@ fn list_transfers(timetable: Timetable, name: Str, filter: Filter) -> Text {
 
 fn run(command: Command) {
   answer = match command {
+    :grade(file) => list_grades(load(file))
     :transfers(file, station, filter) => list_transfers(load(file), station, filter)
   }
 

@@ -11,6 +11,29 @@ fn refusal(exit_code: u8, message: Str) -> CommandResult {
   CommandResult { exit_code, stderr: "connections: {message}\n" }
 }
 
+test "grade lists each promise for both paths" with scenarios {
+  expected = """
+    station   from  arrives  to    departs   wait  path       walk   made  grade        why
+    Olten     IC5     28:00  S8      31:00   3:00  stairs     1:45   8/10  tight        often missed
+    Olten     IC5     28:00  S8      31:00   3:00  step-free  3:40   0/10  broken       shorter than the walk
+    Olten     IC5     58:00  S8      01:00   3:00  stairs     1:45   8/10  tight        often missed
+    Olten     IC5     58:00  S8      01:00   3:00  step-free  3:40   0/10  broken       shorter than the walk
+    Olten     IC5     58:00  RE12    11:00  13:00  stairs     2:15  10/10  slow         long wait
+    Olten     IC5     58:00  RE12    11:00  13:00  step-free     -   0/10  broken       no path
+    Zofingen  S8      09:00  S28     13:00   4:00  stairs     1:30    4/4  comfortable
+    Zofingen  S8      09:00  S28     13:00   4:00  step-free  1:30    4/4  comfortable
+    Zofingen  S8      39:00  S28     43:00   4:00  stairs     1:30    4/4  comfortable
+    Zofingen  S8      39:00  S28     43:00   4:00  step-free  1:30    4/4  comfortable
+
+    stairs: 2 comfortable, 2 tight, 1 slow, 0 broken
+    step-free: 2 comfortable, 0 tight, 0 slow, 3 broken
+
+    """
+  with_tool(() => {
+    expect run_command("grade plan.json") == CommandResult { stdout: expected }
+  })
+}
+
 test "transfers lists what each arrival could catch" with scenarios {
   expected = """
     from  arrives  to    platforms  stairs: walk  departs   wait  step-free: walk  departs   wait
@@ -54,6 +77,7 @@ test "a damaged plan is answered or refused, and never causes a panic" (position
   index = Int(position) % source.size
   if byte is some(new_byte) { source[index] = new_byte } else { source.truncate(index) }
   timetable = Timetable.new(plan.from_json(source)) catch _ { return }
+  _ = list_grades(timetable)
   for station in timetable.stations {
     _ = list_transfers(timetable, station.name, Filter { from: none })
   }

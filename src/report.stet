@@ -1,7 +1,10 @@
 // The library's answers as plain-text tables.
 import unicode
 import ./clock
-import ./timetable { Arrival, StationId, Timetable }
+import ./connections { Graded }
+import ./grading { Assessment, Grade }
+import ./layout { Access }
+import ./timetable { Arrival, Connection, StationId, Timetable }
 import ./transfers { Catch, Transfer }
 
 pub fn transfer_table(timetable: Timetable, station: StationId, found: [Transfer]) -> Text {
@@ -35,4 +38,57 @@ fn catch_cells(timetable: Timetable, from: Arrival, found: Catch?) -> List<Text>
 // A time in the period has a leading zero, as it does in a printed timetable.
 fn time_after(timetable: Timetable, from: Arrival, seconds: Size) -> Text {
   clock.show(timetable.time_after(from, seconds)).pad_start(5, '0')
+}
+
+// Lists each connection once for each path, and then counts the grades.
+pub fn grade_table(timetable: Timetable, grades: [Graded]) -> Text {
+  var rows: List<List<Text>> = [
+    ["station", "from", "arrives", "to", "departs", "wait", "path", "walk", "made", "grade", "why"],
+  ]
+
+  for graded in grades {
+    timing: List<Text> = [
+      time_after(timetable, graded.connection.from, graded.wait),
+      clock.show(graded.wait),
+    ]
+
+    for access in Access.all {
+      path = assessment_cells(access, graded.by(access))
+      rows.push(connection_cells(timetable, graded.connection) + timing + path)
+    }
+  }
+
+  listing =
+    unicode.format_table(rows, [:left, :left, :right, :left, :right, :right, :left, :right, :right])
+
+  "{listing}\n{grade_counts(grades, :stairs)}\n{grade_counts(grades, :step_free)}\n"
+}
+
+fn connection_cells(timetable: Timetable, connection: Connection) -> List<Text> {
+  [
+    timetable.stations[connection.station].name,
+    timetable.trains[connection.from.train].name,
+    time_after(timetable, connection.from, 0),
+    timetable.trains[connection.to.train].name,
+  ]
+}
+
+fn assessment_cells(access: Access, assessment: Assessment) -> List<Text> {
+  var cells: List<Text> = [
+    access.label,
+    if assessment.walk is some(walk) { clock.show(walk) } else { "-" },
+    if assessment.samples > 0 { "{assessment.made}/{assessment.samples}" } else { "no data" },
+    assessment.grade().name,
+  ]
+
+  if assessment.reason is not :all_met { cells.push(assessment.reason.message) }
+  cells
+}
+
+fn grade_counts(grades: [Graded], access: Access) -> Text {
+  counts = Grade.all.map(grade => {
+    "{grades.count(graded => graded.grade(access) == grade)} {grade.name}"
+  })
+
+  "{access.label}: {counts.join(", ")}"
 }

@@ -1,0 +1,68 @@
+// Grades the connections that a timetable promises.
+import ./grading { Assessment, Grade }
+import ./layout { Access }
+import ./timetable { Connection, Timetable }
+
+pub data Graded {
+  connection: Connection,
+  wait: Size,  // Until the promised run, which is the first to leave once the feeder is in.
+  stairs: Assessment,
+  step_free: Assessment,
+}
+
+pub fn Graded.by(self, access: Access) -> Assessment {
+  match access {
+    :stairs => @stairs
+    :step_free => @step_free
+  }
+}
+
+pub fn Graded.grade(self, access: Access) -> Grade { @by(access).grade() }
+
+// Grades every promised connection, in the plan's order.
+pub fn grade_all(timetable: Timetable) -> List<Graded> {
+  claim result.size == timetable.connections.size
+  claim every i, connection in timetable.connections {
+    result[i] == grade_one(timetable, connection)
+  }
+
+  timetable.connections.map(connection => grade_one(timetable, connection))
+}
+
+pub fn grade_one(timetable: Timetable, connection: Connection) -> Graded {
+  spec from = connection.from
+  spec to = connection.to
+  spec walks = timetable.stations[connection.station]
+
+  // The wait ends exactly when the onward train first leaves.
+  claim result.connection == connection and timetable.leaves_after(from, to, result.wait)
+  claim every sooner in 0..result.wait { not timetable.leaves_after(from, to, sooner) }
+
+  // A connection shorter than its walking time is never accepted.
+  claim every access: Access {
+    result.grade(access) == :broken
+      or (walks.walk_time(from, to, access) is some(walk) and walk <= result.wait)
+  }
+
+  claim every access: Access {
+    result.grade(access) == grading.deserved_grade(
+      result.wait,
+      walks.walk_time(from, to, access),
+      from.delays,
+      timetable.criteria,
+    )
+  }
+
+  wait = timetable.wait(connection.from, connection.to, earliest: 0)
+  Graded {
+    connection,
+    wait,
+    stairs: assess(timetable, connection, wait, :stairs),
+    step_free: assess(timetable, connection, wait, :step_free),
+  }
+}
+
+fn assess(timetable: Timetable, connection: Connection, wait: Size, access: Access) -> Assessment {
+  walk = timetable.stations[connection.station].walk_time(connection.from, connection.to, access)
+  grading.assess(wait, walk, connection.from.delays, timetable.criteria)
+}

@@ -1,0 +1,43 @@
+import ./plan
+import ./samples { arriving, at_olten, departing, promise, train }
+
+fn graded_between(take feeder: plan.Train, take onward: plan.Train) -> List<Graded> {
+  promised = promise(feeder.name, onward.name)
+  grade_all(Timetable.new(at_olten([feeder, onward], [promised])))
+}
+
+test "a connection across the end of the hour is graded for each path" {
+  [graded] = graded_between(
+    train("IC", "60", [arriving("1", "58:30")]),
+    train("S1", "30", [departing("2", "32:15")]),
+  ) else panic("the feeder arrives once")
+  expect graded.wait == 225
+  expect graded.stairs.reason == :all_met
+  expect graded.step_free.reason == :too_short
+}
+
+test "each run of a half-hourly feeder is graded against an hourly train" {
+  graded = graded_between(
+    train("IC", "30", [arriving("1", "25")]),
+    train("RE", "60", [departing("2", "02")]),
+  )
+  expect graded.map(each => (each.wait / 60, each.grade(:stairs)))
+    == [(37, :broken), (7, :comfortable)]
+}
+
+test "a later run doesn't rescue a connection that's shorter than its walk" {
+  graded = graded_between(
+    train("IC", "60", [arriving("1", "10")]),
+    train("S1", "5", [departing("2", "11")]),
+  )
+  expect graded[0].stairs.reason == :too_short
+}
+
+test "the feeder's delays are counted against each path's spare time" {
+  graded = graded_between(
+    train("IC", "60", [plan.Stop { ..arriving("1", "10"), delay_seconds: [0, 30, 100, 200] }]),
+    train("S1", "60", [departing("2", "16")]),
+  )
+  expect graded[0].stairs == Assessment { reason: :all_met, walk: 120, made: 4, samples: 4 }
+  expect graded[0].step_free == Assessment { reason: :often_missed, walk: 300, made: 2, samples: 4 }
+}
