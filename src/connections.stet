@@ -1,4 +1,5 @@
 // Grades the connections that a timetable promises.
+import ./clock { Offset }
 import ./grading { Assessment, Grade }
 import ./layout { Access }
 import ./timetable { Connection, Timetable }
@@ -65,4 +66,13 @@ pub fn grade_one(timetable: Timetable, connection: Connection) -> Graded {
 fn assess(timetable: Timetable, connection: Connection, wait: Size, access: Access) -> Assessment {
   walk = timetable.stations[connection.station].walk_time(connection.from, connection.to, access)
   grading.assess(wait, walk, connection.from.delays, timetable.criteria)
+}
+
+// Shifting every train by the same amount leaves all grades unchanged, and all waits too.
+pub proof fn shifting_changes_no_grade(timetable: Timetable, seconds: Offset) {
+  claim if timetable.shifted(seconds) returns shifted
+      and grade_all(timetable) returns before
+      and grade_all(shifted) returns after {
+    after == before
+  }
 }

@@ -17,8 +17,11 @@ pub type Timetable {
   pub readonly connections: List<Connection>,
 }
 
-// Its interval divides the period.
-pub data Train { name: Text, interval: Period }
+pub data Train {
+  name: Text,
+  interval: Period,  // This divides the period.
+  shift: Int = 0,    // How much later it runs than planned. Its arrivals and departures omit this.
+}
 
 pub data Station {
   name: Text,
@@ -56,15 +59,46 @@ pub fn Timetable.wait(self, from: Arrival, to: Departure, earliest: Size) -> Siz
   claim result >= earliest and @leaves_after(from, to, result)
   claim every sooner in earliest..result { not @leaves_after(from, to, sooner) }
 
-  earliest + clock.wait_for(to.time, @trains[to.train].interval, now: from.time + earliest)
+  ready = @arrival_time(from) + earliest
+  earliest + clock.wait_for(@departure_time(to), @trains[to.train].interval, now: ready)
 }
 
 // Whether a run of the departure leaves exactly this long after the arrival.
 pub spec fn Timetable.leaves_after(self, from: Arrival, to: Departure, seconds: Int) -> Bool {
-  clock.happens_at(from.time + seconds, to.time, @trains[to.train].interval)
+  onward = @trains[to.train]
+  time = from.time + @trains[from.train].shift + seconds
+  clock.happens_at(time, to.time + onward.shift, onward.interval)
 }
 
 // Returns the time in the period, such as the time past the hour, this long after an arrival.
 pub fn Timetable.time_after(self, from: Arrival, seconds: Size) -> Seconds {
-  (from.time + seconds).floor_mod(@period)
+  (@arrival_time(from) + seconds).floor_mod(@period)
 }
+
+fn Timetable.arrival_time(self, from: Arrival) -> Int { from.time + @trains[from.train].shift }
+
+fn Timetable.departure_time(self, to: Departure) -> Int { to.time + @trains[to.train].shift }
+
+// Returns the timetable with one train moved later, at all its stops and on all its runs.
+pub fn Timetable.retimed(self, moved: TrainId, seconds: Offset) -> Timetable {
+  claim identical(result, Timetable { ..self, trains: result.trains })
+  claim result.trains.size == @trains.size
+  claim every i, train in @trains {
+    result.trains[i] == if i == Int(moved) { train.later_by(seconds) } else { train }
+  }
+
+  var changed = self
+  changed.trains[moved].shift += seconds
+  changed
+}
+
+// Returns the timetable with every train moved later by the same amount.
+pub fn Timetable.shifted(self, seconds: Offset) -> Timetable {
+  claim identical(result, Timetable { ..self, trains: result.trains })
+  claim result.trains.size == @trains.size
+  claim every i, train in @trains { result.trains[i] == train.later_by(seconds) }
+
+  Timetable { ..self, trains: @trains.map(train => train.later_by(seconds)) }
+}
+
+fn Train.later_by(self, seconds: Offset) -> Train { Train { ..self, shift: @shift + seconds } }

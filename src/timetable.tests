@@ -92,3 +92,18 @@ test "a promise that can't be graded is refused, and not left out" {
   expect mistake_in(promising(plan.Promise { ..promise("IC", "S1"), arrives: time("29") }))
     == `promise from "IC" to "S1" at "Olten": the feeder doesn't arrive there at 29:00`
 }
+
+test "moving trains moves their times round the period" {
+  timetable = Timetable.new(promising(promise("IC", "S1")))
+  Connection { from, to, .. } = timetable.connections[1]
+  expect (timetable.time_after(from, 0), timetable.wait(from, to, 0)) == (58 * 60, 300)
+
+  all_later = timetable.shifted(150)
+  expect (all_later.time_after(from, 0), all_later.wait(from, to, 0)) == (30, 300)
+
+  feeder_later = timetable.retimed(from.train, 150)
+  expect (feeder_later.time_after(from, 0), feeder_later.wait(from, to, 0)) == (30, 150)
+
+  onward_earlier = timetable.retimed(to.train, -301)
+  expect (onward_earlier.time_after(from, 0), onward_earlier.wait(from, to, 0)) == (58 * 60, 3599)
+}
