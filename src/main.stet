@@ -2,22 +2,41 @@
 import cli
 import io
 import system
+import ./clock { Offset }
 import ./connections
 import ./plan
 import ./report
+import ./retiming
 import ./timetable { Timetable, TrainId }
 import ./transfers
 
 // Grades the transfers in a repeating railway timetable. Times are minutes:seconds.
 type Command =
-  | grade(plan: cli.File)                             // grade every promised connection
+  | grade(plan: cli.File)  // grade every promised connection
   | transfers(plan: cli.File, station: Text, Filter)  // list the trains that passengers could catch
+  | retime(plan: cli.File, train: Text, Move)  // list the gains and losses from moving a train
 
 data Filter {
   from: Text?,  // only for passengers who arrive on this train
 }
 
+data Move {
+  amount: Shift,  // how much later, such as 2, or earlier, such as -1:30
+}
+
+data Shift { seconds: Offset }
+
+Shift is Shown {
+  fn text(self) -> Text { clock.show(@seconds) }
+}
+
+Shift is FromText {
+  misfit = "must be minutes, or minutes and seconds, such as 2 or -1:30"
+  fn read(text: Str) -> Shift? { Shift { seconds: try clock.parse_offset(text) } }
+}
+
 Command is cli.Cli
+Move is cli.Cli { amount as "--by TIME" }
 Filter is cli.Cli { from as "--from TRAIN" }
 
 // Why the command stops without an answer.
@@ -55,10 +74,16 @@ fn list_transfers(timetable: Timetable, name: Str, filter: Filter) -> Text {
   report.transfer_table(timetable, station, found)
 }
 
+fn list_effects(timetable: Timetable, name: Str, seconds: Offset) -> Text {
+  effects = retiming.effects(timetable, train_named(timetable, name), seconds)
+  report.effects_table(timetable, effects)
+}
+
 fn run(command: Command) {
   answer = match command {
     :grade(file) => list_grades(load(file))
     :transfers(file, station, filter) => list_transfers(load(file), station, filter)
+    :retime(file, train, move) => list_effects(load(file), train, move.amount.seconds)
   }
 
   io.with_stdout(printer => printer(answer)) catch e {

@@ -50,9 +50,40 @@ test "transfers lists what each arrival could catch" with scenarios {
   })
 }
 
+test "retime lists the losses and then the gains" with scenarios {
+  expected = """
+    effect  station   from  arrived  to   path       wait         grade                why
+    loss    Zofingen  S8      09:00  S28  stairs     4:00 > 2:00  comfortable > tight  little time to spare
+    loss    Zofingen  S8      09:00  S28  step-free  4:00 > 2:00  comfortable > tight  little time to spare
+    loss    Zofingen  S8      39:00  S28  stairs     4:00 > 2:00  comfortable > tight  little time to spare
+    loss    Zofingen  S8      39:00  S28  step-free  4:00 > 2:00  comfortable > tight  little time to spare
+    gain    Olten     IC5     28:00  S8   stairs     3:00 > 5:00  tight > comfortable
+    gain    Olten     IC5     28:00  S8   step-free  3:00 > 5:00  broken > tight       often missed
+    gain    Olten     IC5     58:00  S8   stairs     3:00 > 5:00  tight > comfortable
+    gain    Olten     IC5     58:00  S8   step-free  3:00 > 5:00  broken > tight       often missed
+
+    4 losses, 4 gains
+
+    """
+  with_tool(() => {
+    expect run_command("retime plan.json S8 --by 2") == CommandResult { stdout: expected }
+  })
+}
+
+test "retime moves a train by minutes and seconds, in either direction" with scenarios {
+  with_tool(() => {
+    expect run_command("retime plan.json S8 --by -1:30").stdout.ends_with("\n2 losses, 0 gains\n")
+    expect run_command("retime plan.json S8 --by +0:01")
+      == CommandResult { stdout: "0 losses, 0 gains\n" }
+    expect run_command("retime plan.json S8 --by 1.5")
+      == refusal(2, "--by must be minutes, or minutes and seconds, such as 2 or -1:30 (see --help)")
+  })
+}
+
 test "a request for something that isn't there exits with 2" with scenarios {
   with_tool(() => {
     expect run_command("transfers x Olten") == refusal(2, `"x": no such file or folder`)
+    expect run_command("retime plan.json S9 --by 1") == refusal(2, `there's no train "S9"`)
     expect run_command("transfers plan.json Bern") == refusal(2, `there's no station "Bern"`)
     expect run_command("transfers plan.json Olten --from S9") == refusal(2, `there's no train "S9"`)
   })
@@ -78,6 +109,7 @@ test "a damaged plan is answered or refused, and never causes a panic" (position
   if byte is some(new_byte) { source[index] = new_byte } else { source.truncate(index) }
   timetable = Timetable.new(plan.from_json(source)) catch _ { return }
   _ = list_grades(timetable)
+  for train in timetable.trains { _ = list_effects(timetable, train.name, 120) }
   for station in timetable.stations {
     _ = list_transfers(timetable, station.name, Filter { from: none })
   }

@@ -2,8 +2,9 @@
 import unicode
 import ./clock
 import ./connections { Graded }
-import ./grading { Assessment, Grade }
+import ./grading { Assessment, Grade, Reason }
 import ./layout { Access }
+import ./retiming { Change, Effects }
 import ./timetable { Arrival, Connection, StationId, Timetable }
 import ./transfers { Catch, Transfer }
 
@@ -74,15 +75,14 @@ fn connection_cells(timetable: Timetable, connection: Connection) -> List<Text> 
 }
 
 fn assessment_cells(access: Access, assessment: Assessment) -> List<Text> {
-  var cells: List<Text> = [
+  cells: List<Text> = [
     access.label,
     if assessment.walk is some(walk) { clock.show(walk) } else { "-" },
     if assessment.samples > 0 { "{assessment.made}/{assessment.samples}" } else { "no data" },
     assessment.grade().name,
   ]
 
-  if assessment.reason is not :all_met { cells.push(assessment.reason.message) }
-  cells
+  cells + reason_cells(assessment.reason)
 }
 
 fn grade_counts(grades: [Graded], access: Access) -> Text {
@@ -91,4 +91,35 @@ fn grade_counts(grades: [Graded], access: Access) -> Text {
   })
 
   "{access.label}: {counts.join(", ")}"
+}
+
+// Lists the losses and then the gains. `timetable` is the one from before the move, so arrivals
+// have the times that `grade_table` gives them.
+pub fn effects_table(timetable: Timetable, effects: Effects) -> Text {
+  totals = "{effects.losses.size.with_noun("loss", "losses")}, "
+    + "{effects.gains.size.with_noun("gain", "gains")}\n"
+  if effects.losses.is_empty() and effects.gains.is_empty() { return totals }
+
+  var rows: List<List<Text>> = [
+    ["effect", "station", "from", "arrived", "to", "path", "wait", "grade", "why"],
+  ]
+
+  for change in effects.losses { rows.push(change_cells(timetable, "loss", change)) }
+  for change in effects.gains { rows.push(change_cells(timetable, "gain", change)) }
+  "{unicode.format_table(rows, [:left, :left, :left, :right])}\n{totals}"
+}
+
+fn change_cells(timetable: Timetable, effect: Str, change: Change) -> List<Text> {
+  Change { access, before, after } = change
+  var cells: List<Text> = [effect]
+  cells += connection_cells(timetable, before.connection)
+  cells.push(access.label)
+  cells.push("{clock.show(before.wait)} > {clock.show(after.wait)}")
+  cells.push("{before.grade(access).name} > {after.grade(access).name}")
+  cells + reason_cells(after.by(access).reason)
+}
+
+// A comfortable connection gets no cell, so that its line doesn't end in spaces.
+fn reason_cells(reason: Reason) -> List<Text> {
+  if reason is :all_met { [] } else { [reason.message] }
 }
