@@ -1,0 +1,73 @@
+#!/usr/bin/env python3
+# Runs each command of the built program, $PROGRAM, on a network larger than Switzerland's.
+import json
+import os
+import subprocess
+
+STATIONS, TRAINS, STOPS, PLATFORMS, DAYS = 2000, 2000, 20, 12, 100
+
+
+def station(number):
+    # The platforms are side by side: 30 seconds to the next by stairs, and 60 by lift.
+    walkways = [
+        {"from": str(p), "to": str(p + 1), "seconds": seconds, "step_free": seconds == 60}
+        for p in range(PLATFORMS - 1)
+        for seconds in (30, 60)
+    ]
+    platforms = [str(p) for p in range(PLATFORMS)]
+    return {"name": f"S{number}", "platforms": platforms, "walkways": walkways}
+
+
+def train(number):
+    # Every train arrives at minute 58 and leaves at minute 3.
+    stops = [
+        {
+            "station": f"S{(number + stop) % STATIONS}",
+            "platform": str(stop % PLATFORMS),
+            "arrives": "58",
+            "departs": "03",
+            "delay_seconds": list(range(DAYS)),
+        }
+        for stop in range(STOPS)
+    ]
+    return {"name": f"T{number}", "every": "30", "stops": stops}
+
+
+def run(*arguments):
+    command = [os.environ["PROGRAM"], *arguments]
+    return subprocess.run(command, check=True, capture_output=True, text=True).stdout.splitlines()
+
+
+def expect(found, expected):
+    if found != expected:
+        raise SystemExit(f"expected {expected}, but got {found}")
+
+
+# A train feeds the next one at each stop but its first. That's one platform away, except at stop
+# 12, where it's eleven away and too far for either path.
+promises = [
+    {"station": f"S{(number + stop) % STATIONS}", "from": f"T{number}", "to": f"T{(number + 1) % TRAINS}"}
+    for number in range(TRAINS)
+    for stop in range(1, STOPS)
+]
+plan = {
+    "criteria": {
+        "min_spare_seconds": 60,
+        "min_made_percent": 90,
+        "slow_after_seconds": 600,
+        "broken_after_seconds": 1200,
+    },
+    "stations": [station(number) for number in range(STATIONS)],
+    "trains": [train(number) for number in range(TRAINS)],
+    "promises": promises,
+}
+with open("plan.json", "w") as file:
+    json.dump(plan, file)
+
+counts = "72000 comfortable, 0 tight, 0 slow, 4000 broken"
+expect(run("grade", "plan.json")[-2:], [f"stairs: {counts}", f"step-free: {counts}"])
+expect(len(run("transfers", "plan.json", "S7")), 1 + 2 * STOPS * (STOPS - 1))
+
+# Four minutes later, T7's passengers have one minute to change, which spoils 18 stops on both runs
+# and both paths. Those who board it have nine, which is enough for the long walk by stairs.
+expect(run("retime", "plan.json", "T7", "--by", "4")[-1], "72 losses, 2 gains")
