@@ -22,3 +22,21 @@ SPEC.md is a short brief. These are the readings that the program takes, for the
 5. A step-free path never includes steps.
 6. Every promised connection is graded, both by stairs and step-free.
 7. A retiming lists every grade that it makes better or worse, and nothing else.
+
+## Other rules
+- A passenger who reaches the platform in the second that the train leaves catches it.
+- Changing trains on the same platform takes no time. A walkway from a place to itself is refused.
+- A walkway leads both ways unless it's `one_way`, and a path may cross other platforms.
+- A time past the end of the period wraps round, so `"75"` is minute 15 of an hourly timetable.
+- A stop's recorded delays stand for all the train's runs, and move with it when it's retimed. A
+  negative one is an early arrival.
+- A retiming moves all of a train's stops and runs. It doesn't check that tracks or platforms are free.
+- `retime` names a connection by its arrival time before the move, and leaves out one whose wait
+  changes while its grade doesn't.
+- `transfers` assumes that trains are on time. It lists the next run that can be reached however long
+  the wait is, and doesn't list staying on the same line.
+- `grade` lists promises in the plan's order, and one that's given twice is listed twice.
+- The first mistake in a plan stops the run, and nothing is graded. Unknown fields are mistakes, and
+  names have to match exactly.
+- A promise is refused if both trains are the same, or if the onward train departs from that station
+  more than once in a run.
