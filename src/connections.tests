@@ -41,3 +41,24 @@ test "the feeder's delays are counted against each path's spare time" {
   expect graded[0].stairs == Assessment { reason: :all_met, walk: 120, made: 4, samples: 4 }
   expect graded[0].step_free == Assessment { reason: :often_missed, walk: 300, made: 2, samples: 4 }
 }
+
+test "every recorded delay counts, however early or late it is" {
+  delay_seconds: List<Offset> = [-0xffff_ffff, -600, -21, -21, 0, 0, 0, 0xffff_ffff]
+  graded = graded_between(
+    train("IC", "60", [plan.Stop { ..arriving("1", "10"), delay_seconds }]),
+    train("S1", "60", [departing("2", "16")]),
+  )
+  expect graded[0].stairs == Assessment { reason: :all_met, walk: 120, made: 7, samples: 8 }
+}
+
+test "promises are graded in the plan's order, and one that's given twice is graded twice" {
+  trains = [
+    train("IC", "60", [arriving("1", "10")]),
+    train("S1", "60", [departing("2", "16")]),
+    train("S2", "60", [departing("2", "18")]),
+  ]
+
+  promises = ["S2", "S2", "S1", "S2"].map(onward => promise("IC", onward))
+  expect grade_all(Timetable.new(at_olten(trains, promises))).map(graded => graded.wait / 60)
+    == [8, 8, 6, 8]
+}

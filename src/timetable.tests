@@ -76,6 +76,33 @@ test "a promise covers every arrival, unless it picks one" {
     == [58]
 }
 
+test "a promise covers both calls of a feeder that arrives twice in a run, at any platform" {
+  trains = [
+    train("Loop", "30", [arriving("1", "5"), arriving("3", "20")]),
+    train("S1", "60", [departing("2", "0")]),
+  ]
+
+  picked = plan.Promise { ..promise("Loop", "S1"), arrives: time("50") }
+  timetable = Timetable.new(at_olten(trains, [promise("Loop", "S1"), picked]))
+  expect timetable.connections.map(each => (each.from.platform, each.from.time / 60))
+    == [(0, 5), (0, 35), (2, 20), (2, 50), (2, 50)]
+}
+
+// The IC arrives at minute 28 of each hour, in a period of two hours.
+fn picked_in_two_hours(written: Str) -> List<Int> {
+  var given = at_olten(
+    [train("IC", "60", [arriving("1", "28")]), train("RE", "120", [departing("2", "95")])],
+    [plan.Promise { ..promise("IC", "RE"), arrives: time(written) }],
+  )
+  given.period.seconds = 7200
+  Timetable.new(given).connections.map(connection => connection.from.time / 60)
+}
+
+test "a promise picks an arrival by its time in the period, and not in the hour" {
+  expect picked_in_two_hours(each("28", "148")) == [28]
+  expect picked_in_two_hours(each("88", "208")) == [88]
+}
+
 fn fault_in(promised: plan.Promise) -> Fault? {
   _ = Timetable.new(promising(promised)) catch mistake { return mistake.fault }
   none

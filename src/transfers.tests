@@ -51,3 +51,12 @@ test "every run's arrival is listed in order of time, and staying aboard isn't a
   expect found.map(transfer => (transfer.from.time / 60, Int(transfer.to.train)))
     == [(25, 2), (40, 0), (40, 2), (55, 2)]
 }
+
+test "both departures are listed for a train that leaves the station twice in a run" {
+  found = transfers_between([
+    train("IC", "60", [arriving("1", "10")]),
+    train("Loop", "60", [departing("2", "40"), departing("2", "15"), departing("3", "20")]),
+  ])
+  expect found.map(transfer => (transfer.to.platform, transfer.stairs?.wait))
+    == [(1, 1800), (1, 300), (2, 600)]
+}
