@@ -1,223 +1,391 @@
 // Compares the whole library, from a plan to its answers, with a model that watches the station
-// clock second by second. The period is 12 seconds, so that ties and wrapping are common.
-import ./clock
-import ./connections
+// clock tick by tick. The period is 12 ticks, so that ties and wrapping are common.
+import ./connections { Graded }
 import ./grading { Criteria, Grade }
 import ./layout { Access }
 import ./plan { Interval, Plan, Time }
 import ./retiming { Change }
-import ./timetable { StationId, Timetable, TrainId }
+import ./timetable { Arrival, Departure, StationId, Timetable, TrainId }
 import ./transfers
 
 const period = 12
 
+// The period's length, and so how many seconds a tick stands for.
+table Scale | tick: Int {
+  seconds   | 1
+  hour      | 300
+  two_hours | 600
+  day       | 7200
+}
+
 type Few = Int where 0 <= it <= 4
 type Written = Int where 0 <= it <= 30
 type Move = Int where -30 <= it <= 30
-type Delay = Int where -2 <= it <= 6
+type Delay = Int where -6 <= it <= 6
+type Stop = Int where 0 <= it < 2   // One of two stations.
 type Which = Int where 0 <= it < 3  // One of three trains, or of three platforms.
+type Place = Int where 0 <= it < 5  // The platforms, and then two other places.
 
-table Repeat | seconds: Int {
+table Repeat | ticks: Int {
   once       | 12
   twice      | 6
   thrice     | 4
 }
 
-data Line {
-  repeat: Repeat,
+type Kind = through | ends | starts
+
+data Call {
+  station: Stop,
+  kind: Kind,
   platform: Which,
   arrives: Written,
   departs: Written,
   delays: List<Delay>,
 }
 
-data Link { from: Which, to: Which, seconds: Few, step_free: Bool, one_way: Bool }
+type Calls = List<Call> where 1 <= it.size <= 4
 
-// One station, where each of three trains is promised a connection to both of the others.
+data Line { repeat: Repeat, calls: Calls }
+data Link { from: Place, to: Place, ticks: Few, step_free: Bool, one_way: Bool }
+data Promise { station: Int, from: Int, to: Int, arrives: Int? }
+
+// Promises one of the connections again. It may pick its arrival, written some periods late.
+data Extra { connection: u8, periods_late: Few? }
+
+type Extras = List<Extra> where it.size <= 4
+
+// Three trains, each of which is promised a connection to the others wherever that's allowed.
 data World {
+  scale: Scale,
   lines: [Line; 3],
-  links: List<Link>,
+  links: [List<Link>; 2],
+  extras: Extras,
   min_spare: Few,
   min_made: grading.Percent,
   slow_after: Few,
   slow_for: Few,
 }
 
-const pairs: List<(Int, Int)> = [(0, 1), (0, 2), (1, 0), (1, 2), (2, 0), (2, 1)]
+// ## The plan
+fn World.seconds(self, ticks: Int) -> Int { ticks * @scale.tick }
 
-fn World.timetable(self) -> Timetable {
-  walkways = @links.filter(link => link.from != link.to).map(link => plan.Walkway {
-    from: "{link.from}",
-    to: "{link.to}",
-    seconds: link.seconds,
+fn World.time(self, ticks: Int) -> Time { Time { seconds: @seconds(ticks) } }
+
+fn World.timetable(self) -> Timetable { Timetable.new(@plan(@promises())) }
+
+fn World.plan(self, promises: [Promise]) -> Plan {
+  Plan {
+    period: Interval { seconds: @seconds(period) },
+    criteria: Criteria {
+      min_spare_seconds: @seconds(@min_spare),
+      min_made_percent: @min_made,
+      slow_after_seconds: @seconds(2 * @slow_after),
+      broken_after_seconds: @seconds(2 * @slow_after + @slow_for),
+    },
+    stations: [@station(0), @station(1)],
+    trains: List.filled_by(3, number => plan.Train {
+      name: "T{number}",
+      interval: Interval { seconds: @seconds(@lines[number].repeat.ticks) },
+      stops: @lines[number].calls.map(call => @stop(call)),
+    }),
+    promises: promises.map(promise => plan.Promise {
+      station: "S{promise.station}",
+      from: "T{promise.from}",
+      to: "T{promise.to}",
+      arrives: promise.arrives.map(ticks => @time(ticks)),
+    }),
+  }
+}
+
+fn World.station(self, number: Int) -> plan.Station {
+  walkways = @links[number].filter(link => link.from != link.to).map(link => plan.Walkway {
+    from: "P{link.from}",
+    to: "P{link.to}",
+    seconds: @seconds(link.ticks),
     step_free: link.step_free,
     one_way: link.one_way,
   })
 
-  Timetable.new(Plan {
-    period: Interval { seconds: period },
-    criteria: Criteria {
-      min_spare_seconds: @min_spare,
-      min_made_percent: @min_made,
-      slow_after_seconds: 2 * @slow_after,
-      broken_after_seconds: 2 * @slow_after + @slow_for,
-    },
-    stations: [plan.Station { name: "Hub", platforms: ["0", "1", "2"], walkways }],
-    trains: List.filled_by(3, i => @lines[i].train("{i}")),
-    promises: pairs.map(((from, to)) => plan.Promise {
-      station: "Hub",
-      from: "{from}",
-      to: "{to}",
-    }),
+  plan.Station { name: "S{number}", platforms: ["P0", "P1", "P2"], places: ["P3", "P4"], walkways }
+}
+
+fn World.stop(self, call: Call) -> plan.Stop {
+  var stop = plan.Stop { station: "S{call.station}", platform: "P{call.platform}" }
+  if call.kind != :starts {
+    stop.arrives = @time(call.arrives)
+    for delay in call.delays { stop.delay_seconds.push(@seconds(delay)) }
+  }
+
+  if call.kind != :ends { stop.departs = @time(call.departs) }
+  stop
+}
+
+fn World.promises(self) -> List<Promise> {
+  var promises = List<Promise>()
+  for station in 0..2 {
+    for (from, to) in [(0, 1), (0, 2), (1, 0), (1, 2), (2, 0), (2, 1)] {
+      promise = Promise { station, from, to, arrives: none }
+      if @allows(promise) { promises.push(promise) }
+    }
+  }
+
+  routes = promises.flat_map(promise => @routes(promise))
+  if routes.is_empty() { return promises }
+  for extra in @extras {
+    Route { from, to, .. } = routes[Int(extra.connection) % routes.size]
+    arrives = extra.periods_late.map(late => from.planned + late * period)
+    promises.push(Promise { station: from.call.station, from: from.train, to, arrives })
+  }
+
+  promises
+}
+
+// ## The model
+// One run's arrival, at the `planned` tick of the period.
+data Run { train: Int, call: Call, planned: Int }
+
+// From an arrival to one call of another train.
+data Route { from: Run, to: Int, onward: Call }
+
+fn World.departures(self, train: Int, station: Int) -> List<Call> {
+  @lines[train].calls.filter(call => call.station == station and call.kind != :ends)
+}
+
+fn World.arrivals(self, train: Int, station: Int) -> List<Run> {
+  var runs = List<Run>()
+  for call in @lines[train].calls.filter(call => call.station == station and call.kind != :starts) {
+    for planned in 0..period {
+      if (planned - call.arrives) % @lines[train].repeat.ticks == 0 {
+        runs.push(Run { train, call, planned })
+      }
+    }
+  }
+
+  runs
+}
+
+fn World.routes_from(self, from: Run, to: Int) -> List<Route> {
+  @departures(to, from.call.station).map(onward => Route { from, to, onward })
+}
+
+fn World.routes(self, promise: Promise) -> List<Route> {
+  @arrivals(promise.from, promise.station)
+    .filter(run => (run.planned - (promise.arrives else run.planned)) % period == 0)
+    .flat_map(run => @routes_from(run, promise.to))
+}
+
+fn World.allows(self, promise: Promise) -> Bool {
+  promise.from != promise.to
+    and @departures(promise.to, promise.station).size == 1
+    and not @routes(promise).is_empty()
+}
+
+// With five places, the quickest path has at most four walkways.
+fn World.walk(self, route: Route, access: Access) -> Int? {
+  var hops = List<(Int, Int, Int)>()
+  for link in @links[route.from.call.station].filter(link => link.step_free or access == :stairs) {
+    hops.push((link.from, link.to, link.ticks))
+    if not link.one_way { hops.push((link.to, link.from, link.ticks)) }
+  }
+
+  var best: List<Int?> = [none, none, none, none, none]
+  best[route.from.call.platform] = 0
+  for _ in 0..4 {
+    for (from, to, ticks) in hops {
+      so_far = best[from] else continue
+      best[to] = min(so_far + ticks, best[to] else Int.max_value())
+    }
+  }
+
+  best[route.onward.platform]
+}
+
+// Says which connection or transfer an answer is about. From here on, all times are in seconds.
+data Label { station: Int, trains: (Int, Int), platforms: (Int, Int), arrives: Int }
+
+data Verdict { label: Label, wait: Int, walk: Int?, made: Int, samples: Int, grade: Grade }
+data Catch { label: Label, walk: Int?, wait: Int? }
+
+// `moves` has each train's retiming.
+fn World.label(self, route: Route, moves: [Int]) -> Label {
+  Label {
+    station: route.from.call.station,
+    trains: (route.from.train, route.to),
+    platforms: (route.from.call.platform, route.onward.platform),
+    arrives: @seconds((route.from.planned + moves[route.from.train] + 10 * period) % period),
+  }
+}
+
+// Counts the ticks from the arrival until the onward train leaves with the passenger there.
+fn World.wait(self, route: Route, moves: [Int], walk: Int) -> Int {
+  arrives = route.from.planned + moves[route.from.train]
+  departs = route.onward.departs + moves[route.to]
+  var ticks = walk
+  while (arrives + ticks - departs) % @lines[route.to].repeat.ticks != 0 { ticks += 1 }
+  ticks
+}
+
+// The verdicts are in the plan's order.
+fn World.verdicts(self, promises: [Promise], moves: [Int], access: Access) -> List<Verdict> {
+  promises.flat_map(promise => @routes(promise)).map(route => {
+    wait = @wait(route, moves, walk: 0)
+    walk = @walk(route, access)
+    delays = route.from.call.delays
+    missed = delays.count(delay => walk is none or walk is some(ticks) and delay + ticks > wait)
+    Verdict {
+      label: @label(route, moves),
+      wait: @seconds(wait),
+      walk: walk.map(ticks => @seconds(ticks)),
+      made: delays.size - missed,
+      samples: delays.size,
+      grade: @grade(wait, walk, missed, delays.size),
+    }
   })
 }
 
-fn Line.train(self, name: Str) -> plan.Train {
-  stop = plan.Stop {
-    station: "Hub",
-    platform: "{@platform}",
-    arrives: Time { seconds: @arrives },
-    departs: Time { seconds: @departs },
-    delay_seconds: @delays.map(delay => clock.Offset(delay)),
-  }
-
-  plan.Train { name, interval: Interval { seconds: @repeat.seconds }, stops: [stop] }
-}
-
-// With three platforms, a path is one walkway or two.
-fn World.walk(self, from: Int, to: Int, access: Access) -> Int? {
-  var hops: List<(Int, Int, Int)> = [(from, from, 0)]
-  for link in @links.filter(link => link.step_free or access == :stairs) {
-    hops.push((link.from, link.to, link.seconds))
-    if not link.one_way { hops.push((link.to, link.from, link.seconds)) }
-  }
-
-  var times = List<Int>()
-  for first in hops.filter(hop => hop.0 == from) {
-    for second in hops.filter(hop => hop.0 == first.1 and hop.1 == to) {
-      times.push(first.2 + second.2)
-    }
-  }
-
-  times.min()
-}
-
-// What happens to the passengers of one arrival who want one other train.
-data Outcome { from: Int, to: Int, arrives: Int, wait: Int, caught_after: Int?, grade: Grade }
-
-// `moves` has each train's retiming. The outcomes are in the plan's order.
-fn World.outcomes(self, moves: [Int], access: Access) -> List<Outcome> {
-  var outcomes = List<Outcome>()
-  for (from, to) in pairs {
-    feeder = @lines[from]
-    onward = @lines[to]
-    walk = @walk(feeder.platform, onward.platform, access)
-    for planned in 0..period {
-      if (planned - feeder.arrives) % feeder.repeat.seconds != 0 { continue }
-      arrives = (planned + moves[from] + 10 * period) % period
-      waits = List.filled_by(3 * period, second => second).filter(second => {
-        (arrives + second - onward.departs - moves[to]) % onward.repeat.seconds == 0
-      })
-
-      caught_after: Int? = if walk is some(time) {
-        waits.filter(wait => wait >= time)[0]
-      } else {
-        none
-      }
-
-      grade: Grade = if walk is some(time) and caught_after == waits[0] {
-        @grade(waits[0], time, feeder.delays)
-      } else {
-        :broken
-      }
-
-      outcomes.push(Outcome { from, to, arrives, wait: waits[0], caught_after, grade })
-    }
-  }
-
-  outcomes
-}
-
-// Grades a connection that an on-time passenger makes.
-fn World.grade(self, wait: Int, walk: Int, delays: [Delay]) -> Grade {
-  missed = delays.count(delay => delay + walk > wait)
-  if wait > 2 * @slow_after + @slow_for { return :broken }
+fn World.grade(self, wait: Int, path: Int?, missed: Int, samples: Int) -> Grade {
+  walk = path else return :broken
+  if walk > wait or wait > 2 * @slow_after + @slow_for { return :broken }
   if wait > 2 * @slow_after { return :slow }
-  if wait - walk < @min_spare or missed * 100 > (100 - @min_made) * delays.size { return :tight }
+  if wait - walk < @min_spare or missed * 100 > (100 - @min_made) * samples { return :tight }
   :comfortable
 }
 
-fn moved(timetable: Timetable, moves: [Move; 3]) -> Timetable {
-  var result = timetable
-  for i, seconds in moves { result = result.retimed(train_id(timetable, i), seconds) }
+// The catches are in order of arrival, and then in the plan's order.
+fn World.catches(self, station: Int, moves: [Int], access: Access) -> List<Catch> {
+  [0, 1, 2]
+    .flat_map(train => @arrivals(train, station))
+    .flat_map(run => [0, 1, 2].filter(to => to != run.train).flat_map(to => @routes_from(run, to)))
+    .map(route => {
+      walk = @walk(route, access)
+      Catch {
+        label: @label(route, moves),
+        walk: walk.map(ticks => @seconds(ticks)),
+        wait: walk.map(ticks => @seconds(@wait(route, moves, ticks))),
+      }
+    })
+    .sorted_by(found => found.label.arrives)
+}
+
+// ## The library's answers, in the model's terms
+fn World.moved(self, moves: [Move; 3]) -> Timetable {
+  var result = @timetable()
+  for i, ticks in moves {
+    result = result.retimed(train_id(result, i), @seconds(ticks))
+  }
+
   result
 }
 
 fn train_id(timetable: Timetable, number: Int) -> TrainId {
-  timetable.find_train("{number}") else panic("a world has three trains")
+  timetable.find_train("T{number}") else panic("a world has three trains")
 }
 
+fn label_of(timetable: Timetable, station: StationId, from: Arrival, to: Departure) -> Label {
+  Label {
+    station: Int(station),
+    trains: (Int(from.train), Int(to.train)),
+    platforms: (from.platform, to.platform),
+    arrives: timetable.time_after(from, 0),
+  }
+}
+
+fn verdict_of(timetable: Timetable, graded: Graded, access: Access) -> Verdict {
+  connection = graded.connection
+  assessment = graded.by(access)
+  Verdict {
+    label: label_of(timetable, connection.station, connection.from, connection.to),
+    wait: graded.wait,
+    walk: assessment.walk,
+    made: assessment.made,
+    samples: assessment.samples,
+    grade: graded.grade(access),
+  }
+}
+
+fn verdicts_of(timetable: Timetable, access: Access) -> List<Verdict> {
+  connections.grade_all(timetable).map(graded => verdict_of(timetable, graded, access))
+}
+
+// ## The comparisons
 test "waits and grades match the model" (world: World, moves: [Move; 3], access: Access) {
-  timetable = moved(world.timetable(), moves)
-  found: List<(Int, Int, Grade)> = connections.grade_all(timetable).map(
-    graded => (timetable.time_after(graded.connection.from, 0), graded.wait, graded.grade(access))
-  )
-  expect found
-    == world.outcomes(moves, access).map(outcome => (outcome.arrives, outcome.wait, outcome.grade))
+  expect verdicts_of(world.moved(moves), access) == world.verdicts(world.promises(), moves, access)
+}
+
+test "a promise is graded or refused as in the model, whichever arrival it picks" (
+  world: World,
+  station: Stop,
+  from: Which,
+  to: Which,
+) {
+  for arrives in [none] + List<Int?>.filled_by(2 * period, ticks => ticks) {
+    promise = Promise { station, from, to, arrives }
+    timetable = Timetable.new(world.plan([promise])) catch _ {
+      expect not world.allows(promise)
+      continue
+    }
+
+    expect world.allows(promise)
+    expect verdicts_of(timetable, :stairs) == world.verdicts([promise], [0, 0, 0], :stairs)
+  }
 }
 
 test "the trains that are caught match the model" (world: World, moves: [Move; 3], access: Access) {
-  timetable = moved(world.timetable(), moves)
-  listed = transfers.at_station(timetable, StationId.at(timetable.stations, 0))
-  found: List<(Int, Int, Int, Int?)> = listed.map(transfer => {
-    caught = if access == :stairs { transfer.stairs } else { transfer.step_free }
-    (
-      timetable.time_after(transfer.from, 0),
-      Int(transfer.from.train),
-      Int(transfer.to.train),
-      caught?.wait,
-    )
-  })
+  timetable = world.moved(moves)
+  for station: StationId, _ in timetable.stations {
+    found = transfers.at_station(timetable, station).map(transfer => {
+      caught = if access == :stairs { transfer.stairs } else { transfer.step_free }
+      label = label_of(timetable, station, transfer.from, transfer.to)
+      Catch { label, walk: caught?.walk, wait: caught?.wait }
+    })
 
-  expect found
-    == world.outcomes(moves, access)
-      .sorted_by(outcome => (outcome.arrives, outcome.from, outcome.to))
-      .map(outcome => (outcome.arrives, outcome.from, outcome.to, outcome.caught_after))
+    expect found == world.catches(Int(station), moves, access)
+  }
 }
 
-fn grade_pairs(changes: [Change], access: Access) -> List<(Grade, Grade)> {
-  changes
-    .filter(change => change.access == access)
-    .map(change => (change.before.grade(access), change.after.grade(access)))
-}
-
-test "gains and losses match the model" (
-  world: World,
-  train: Which,
-  seconds: Move,
-  access: Access,
-) {
-  before = world.outcomes([0, 0, 0], access)
-  after = world.outcomes(List.filled_by(3, i => if i == train { seconds } else { 0 }), access)
-  both = List.filled_by(before.size, i => (before[i].grade, after[i].grade))
+test "gains and losses match the model" (world: World, train: Which, ticks: Move, access: Access) {
+  moves = List.filled_by(3, i => if i == train { ticks } else { 0 })
+  before = world.verdicts(world.promises(), [0, 0, 0], access)
+  after = world.verdicts(world.promises(), moves, access)
+  both = List.filled_by(before.size, i => (before[i], after[i]))
 
   timetable = world.timetable()
-  effects = retiming.effects(timetable, train_id(timetable, train), seconds)
-  expect grade_pairs(effects.gains, access) == both.filter(((was, now)) => Int(now) < Int(was))
-  expect grade_pairs(effects.losses, access) == both.filter(((was, now)) => Int(now) > Int(was))
+  moved = train_id(timetable, train)
+  effects = retiming.effects(timetable, moved, world.seconds(ticks))
+  retimed = timetable.retimed(moved, world.seconds(ticks))
+  expect verdict_pairs(timetable, retimed, effects.gains, access)
+    == both.filter(((was, now)) => Int(now.grade) < Int(was.grade))
+  expect verdict_pairs(timetable, retimed, effects.losses, access)
+    == both.filter(((was, now)) => Int(now.grade) > Int(was.grade))
+}
+
+fn verdict_pairs(
+  before: Timetable,
+  after: Timetable,
+  changes: [Change],
+  access: Access,
+) -> List<(Verdict, Verdict)> {
+  changes.filter(change => change.access == access).map(change => {
+    (verdict_of(before, change.before, access), verdict_of(after, change.after, access))
+  })
 }
 
 // They are sorted because a run that moves past the end of the period is then listed first.
 fn World.sorted_grades(self, access: Access) -> List<Int> {
-  connections.grade_all(@timetable()).map(graded => Int(graded.grade(access))).sorted()
+  verdicts_of(Timetable.new(@plan(@promises().filter(promise => promise.arrives is none))), access)
+    .map(verdict => Int(verdict.grade))
+    .sorted()
 }
 
 // The proof covers `Timetable.shifted`. This covers a scheduler who edits the times in the plan.
-test "writing every time later changes no grade" (world: World, seconds: Written, access: Access) {
+test "writing every time later changes no grade" (world: World, ticks: Written, access: Access) {
   var later = world
   for edit line in later.lines {
-    line.arrives = (line.arrives + seconds) % period
-    line.departs = (line.departs + seconds) % period
+    line.calls = line.calls.map(call => Call {
+      ..call,
+      arrives: (call.arrives + ticks) % period,
+      departs: (call.departs + ticks) % period,
+    })
   }
 
   expect later.sorted_grades(access) == world.sorted_grades(access)
