@@ -370,28 +370,60 @@ fn verdict_pairs(
   })
 }
 
-// They are sorted because a run that moves past the end of the period is then listed first.
-fn World.sorted_grades(self, access: Access) -> List<Int> {
-  verdicts_of(Timetable.new(@plan(@promises().filter(promise => promise.arrives is none))), access)
-    .map(verdict => Int(verdict.grade))
-    .sorted()
-}
-
-// The proof covers `Timetable.shifted`. This covers a scheduler who edits the times in the plan.
-test "writing every time later changes no grade" (world: World, ticks: Written, access: Access) {
-  var later = world
-  for edit line in later.lines {
-    line.calls = line.calls.map(call => Call {
-      ..call,
-      arrives: (call.arrives + ticks) % period,
-      departs: (call.departs + ticks) % period,
-    })
-  }
-
-  expect later.sorted_grades(access) == world.sorted_grades(access)
-}
-
 test "a step-free grade is never better than the grade by stairs" (world: World) {
   expect connections.grade_all(world.timetable())
     .all(graded => not graded.grade(:step_free).is_better_than(graded.grade(:stairs)))
+}
+
+// ## Rewriting a plan's times
+// Writes the times of the named trains later, as a scheduler would, with the arrivals that the
+// promises pick.
+fn rewritten(take given: Plan, names: [Text], seconds: Int) -> Plan {
+  var later = given
+  for edit train in later.trains {
+    if not names.has(train.name) { continue }
+    for edit stop in train.stops {
+      if edit stop.arrives is some(time) { time.seconds += seconds }
+      if edit stop.departs is some(time) { time.seconds += seconds }
+    }
+  }
+
+  for edit promise in later.promises {
+    if not names.has(promise.from) { continue }
+    if edit promise.arrives is some(time) { time.seconds += seconds }
+  }
+
+  later
+}
+
+// A run that's rewritten past the end of the period is listed earlier, so this puts the verdicts in
+// order of arrival. Each still says which connection it's about.
+fn by_arrival(verdicts: [Verdict]) -> List<Verdict> {
+  verdicts.sorted_by(verdict => verdict.label.arrives)
+}
+
+test "writing every time later leaves each connection its own grade" (
+  world: World,
+  seconds: u16,
+  access: Access,
+) {
+  given = world.plan(world.promises())
+  var later = verdicts_of(Timetable.new(rewritten(given, ["T0", "T1", "T2"], seconds)), access)
+  for edit verdict in later {
+    verdict.label.arrives = (verdict.label.arrives - seconds).floor_mod(given.period.seconds)
+  }
+
+  expect by_arrival(later) == by_arrival(verdicts_of(Timetable.new(given), access))
+}
+
+test "retiming a train grades as writing its times later would" (
+  world: World,
+  train: Which,
+  seconds: u16,
+  access: Access,
+) {
+  given = world.plan(world.promises())
+  timetable = Timetable.new(given)
+  expect by_arrival(verdicts_of(timetable.retimed(train_id(timetable, train), seconds), access))
+    == by_arrival(verdicts_of(Timetable.new(rewritten(given, ["T{train}"], seconds)), access))
 }
