@@ -19,7 +19,21 @@ Criteria is Json
 // From best to worst.
 pub type Grade = comfortable | tight | slow | broken
 
-pub fn Grade.is_better_than(self, other: Grade) -> Bool { Int(self) < Int(other) }
+pub fn Grade.is_better_than(self, other: Grade) -> Bool {
+  claim result == outranks(self, other)
+
+  Int(self) < Int(other)
+}
+
+// The ranking in SPEC.md. It names the grades, so it doesn't depend on how they're declared.
+pub spec fn outranks(better: Grade, worse: Grade) -> Bool {
+  match better {
+    :comfortable => worse is :tight | :slow | :broken
+    :tight => worse is :slow | :broken
+    :slow => worse is :broken
+    :broken => false
+  }
+}
 
 // Why a connection has its grade. If several apply, the one that's listed first is given.
 pub table Reason | grade: Grade | message: Str {
@@ -95,7 +109,8 @@ pub proof fn longer_walk_is_no_better(
 ) {
   require short <= long
 
-  claim not assess(wait, long, delays, criteria)
-    .grade()
-    .is_better_than(assess(wait, short, delays, criteria).grade())
+  claim not outranks(
+    assess(wait, long, delays, criteria).grade(),
+    assess(wait, short, delays, criteria).grade(),
+  )
 }

@@ -1,6 +1,7 @@
 // What's gained and lost by moving one train.
 import ./clock { Offset }
 import ./connections { Graded }
+import ./grading { outranks }
 import ./layout { Access }
 import ./timetable { Connection, Timetable, TrainId }
 
@@ -12,7 +13,8 @@ pub data Effects { gains: List<Change>, losses: List<Change> }
 // Moves a train at all its stops and on all its runs, and compares the grades. Each list is in the
 // plan's order.
 pub fn effects(timetable: Timetable, moved: TrainId, seconds: Offset) -> Effects {
-  claim result == compare(
+  claim are_effects(
+    result,
     connections.grade_all(timetable),
     connections.grade_all(timetable.retimed(moved, seconds)),
   )
@@ -21,24 +23,45 @@ pub fn effects(timetable: Timetable, moved: TrainId, seconds: Offset) -> Effects
   compare(connections.grade_all(timetable), connections.grade_all(retimed))
 }
 
+// Each grade that gets better or worse is listed once, in order, and nothing else is.
+pub spec fn are_effects(listed: Effects, before: [Graded], after: [Graded]) -> Bool {
+  pairs = side_by_side(before, after, min(before.size, after.size))
+  before.size == after.size
+    and listed.gains
+      == pairs.filter(c => outranks(c.after.grade(c.access), c.before.grade(c.access)))
+    and listed.losses
+      == pairs.filter(c => outranks(c.before.grade(c.access), c.after.grade(c.access)))
+}
+
+// The first `count` connections, for each path, whether or not their grades change.
+spec fn side_by_side(before: [Graded], after: [Graded], count: Int) -> [Change] {
+  if not 0 < count <= min(before.size, after.size) { return [] }
+  i = count - 1
+  side_by_side(before, after, i) + [
+    Change { access: :stairs, before: before[i], after: after[i] },
+    Change { access: :step_free, before: before[i], after: after[i] },
+  ]
+}
+
 // The two lists grade the same connections.
 fn compare(before: [Graded], after: [Graded]) -> Effects {
   require before.size == after.size
 
-  // No gain or loss is left out.
+  claim are_effects(result, before, after)
+
+  // No connection breaks without being listed as a loss.
   claim every i in 0..before.size {
     every access: Access {
-      change = Change { access, before: before[i], after: after[i] }
-      result.gains.has(change) == change.is_gain() and result.losses.has(change) == change.is_loss()
+      if before[i].grade(access) != :broken and after[i].grade(access) == :broken {
+        result.losses.has(Change { access, before: before[i], after: after[i] })
+      }
     }
   }
 
-  // Nothing else is listed.
-  claim every change in result.gains { change.is_gain() and change.is_among(before, after) }
-  claim every change in result.losses { change.is_loss() and change.is_among(before, after) }
-
   var changes = List<Change>()
   for i in 0..before.size {
+    invariant changes == side_by_side(before, after, i)
+
     changes.push(Change { access: :stairs, before: before[i], after: after[i] })
     changes.push(Change { access: :step_free, before: before[i], after: after[i] })
   }
@@ -52,10 +75,6 @@ fn compare(before: [Graded], after: [Graded]) -> Effects {
 fn Change.is_gain(self) -> Bool { @after.grade(@access).is_better_than(@before.grade(@access)) }
 
 fn Change.is_loss(self) -> Bool { @before.grade(@access).is_better_than(@after.grade(@access)) }
-
-spec fn Change.is_among(self, before: [Graded], after: [Graded]) -> Bool {
-  any i in 0..min(before.size, after.size) { @before == before[i] and @after == after[i] }
-}
 
 // Moving a train can't harm, or help, a connection between two other trains.
 pub proof fn others_are_unaffected(
