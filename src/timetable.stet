@@ -65,8 +65,9 @@ pub fn Timetable.wait(self, from: Arrival, to: Departure, earliest: Size) -> Siz
 
 // Whether a run of the departure leaves exactly this long after the arrival.
 pub spec fn Timetable.leaves_after(self, from: Arrival, to: Departure, seconds: Int) -> Bool {
-  onward = @trains[to.train]
-  time = from.time + @trains[from.train].shift + seconds
+  feeder = @trains.get(Int(from.train)) else return false
+  onward = @trains.get(Int(to.train)) else return false
+  time = from.time + feeder.shift + seconds
   clock.happens_at(time, to.time + onward.shift, onward.interval)
 }
 

@@ -16,26 +16,85 @@ pub fn first_catch(
   to: Departure,
   access: Access,
 ) -> Catch? {
-  claim result?.walk == station.walk_time(from, to, access)
-  claim if result is some(caught) {
-    caught.walk <= caught.wait
-      and timetable.leaves_after(from, to, caught.wait)
-      and every sooner in caught.walk..caught.wait { not timetable.leaves_after(from, to, sooner) }
-  }
+  claim is_first_catch(result, timetable, station, from, to, access)
 
   walk = try station.walk_time(from, to, access)
   Catch { walk, wait: timetable.wait(from, to, earliest: walk) }
 }
 
+// The run that's caught leaves once the passenger is on its platform, and no earlier one does.
+pub spec fn is_first_catch(
+  found: Catch?,
+  timetable: Timetable,
+  station: Station,
+  from: Arrival,
+  to: Departure,
+  access: Access,
+) -> Bool {
+  found?.walk == station.walk_time(from, to, access)
+    and if found is some(caught) {
+      caught.walk <= caught.wait
+        and timetable.leaves_after(from, to, caught.wait)
+        and every sooner in caught.walk..caught.wait {
+          not timetable.leaves_after(from, to, sooner)
+        }
+    }
+}
+
 // Pairs each of a period's arrivals, in order of time, with each other train that departs.
 pub fn at_station(timetable: Timetable, id: StationId) -> List<Transfer> {
+  spec here = timetable.stations[id]
+
+  // No pair is left out, and there are no more transfers than pairs.
+  claim every from in here.arrivals {
+    every to in here.departures {
+      to.train == from.train or any listed in result { listed.from == from and listed.to == to }
+    }
+  }
+
+  claim result.size
+    == here.arrivals.sum(from => here.departures.count(to => to.train != from.train))
+
+  // Each is from a real arrival to a real departure, and has the first run that can be reached.
+  claim every listed in result {
+    here.arrivals.has(listed.from)
+      and here.departures.has(listed.to)
+      and listed.to.train != listed.from.train
+  }
+
+  claim every listed in result {
+    is_first_catch(listed.stairs, timetable, here, listed.from, listed.to, :stairs)
+      and is_first_catch(listed.step_free, timetable, here, listed.from, listed.to, :step_free)
+  }
+
   station = timetable.stations[id]
-  station.arrivals.sorted_by(from => timetable.time_after(from, 0)).flat_map(from => {
-    station.departures.filter(to => to.train != from.train).map(to => Transfer {
-      from,
-      to,
-      stairs: first_catch(timetable, station, from, to, :stairs),
-      step_free: first_catch(timetable, station, from, to, :step_free),
-    })
+  arrivals = station.arrivals.sorted_by(from => timetable.time_after(from, 0))
+  proof flat_map_size(arrivals, from => transfers_from(timetable, station, from))
+  arrivals.flat_map(from => transfers_from(timetable, station, from))
+}
+
+proof fn flat_map_size<T: Exact, U: Exact>(items: [T], f: fn(T) -> List<U>) {
+  claim items.flat_map(f).size == items.sum(item => f(item).size)
+}
+
+fn transfers_from(timetable: Timetable, station: Station, from: Arrival) -> List<Transfer> {
+  claim result.size == station.departures.count(to => to.train != from.train)
+  claim every to in station.departures {
+    to.train == from.train or any listed in result { listed.from == from and listed.to == to }
+  }
+
+  claim every listed in result {
+    listed.from == from
+      and station.departures.has(listed.to)
+      and listed.to.train != from.train
+      and is_first_catch(listed.stairs, timetable, station, from, listed.to, :stairs)
+      and is_first_catch(listed.step_free, timetable, station, from, listed.to, :step_free)
+  }
+
+  station.departures.filter(to => to.train != from.train).map(to => Transfer {
+    from,
+    to,
+    stairs: first_catch(timetable, station, from, to, :stairs),
+    step_free: first_catch(timetable, station, from, to, :step_free),
   })
 }
