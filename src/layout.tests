@@ -27,6 +27,13 @@ test "a one-way walkway doesn't lead back" {
   expect layout.walk_time(1, 0, :stairs) is none
 }
 
+// The proof that a route exists leaves these out.
+test "walkways that take no time don't join up platforms that only steps join" {
+  layout = Layout.new(4, 4, [lift(0, 1, 0), steps(1, 2, 0), lift(2, 3, 0)])
+  expect [0, 1, 2, 3].map(to => layout.walk_time(0, to, :stairs)) == [0, 0, 0, 0]
+  expect [0, 1, 2, 3].map(to => layout.walk_time(0, to, :step_free)) == [0, 0, none, none]
+}
+
 test "the longest walkways add up exactly" {
   layout = Layout.new(3, 3, [lift(0, 1, 0xffff_ffff), lift(1, 2, 0xffff_ffff)])
   expect layout.walk_time(0, 2, :step_free) == 0x1_ffff_fffe
