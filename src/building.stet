@@ -44,6 +44,16 @@ fn Fault.message(self) -> Text {
 }
 
 pub fn Timetable.new(given: Plan) -> Timetable {
+  claim if succeeds {
+    result.period == given.period.seconds and result.criteria == given.criteria
+  }
+
+  claim if succeeds { are_trains(result.trains, given.trains, result.period) }
+  claim if succeeds { are_sites(result.stations, given.stations) }
+  claim if succeeds {
+    every station in result.stations { station.is_served_by(given.trains, result.period) }
+  }
+
   station_positions = positions(given.stations.map(station => station.name), "stations")
   train_positions = positions(given.trains.map(train => train.name), "trains")
   var timetable = Timetable {
@@ -54,7 +64,18 @@ pub fn Timetable.new(given: Plan) -> Timetable {
     connections: [],
   }
 
-  for train in given.trains { timetable.add_train(train, station_positions) }
+  for i, train in given.trains {
+    invariant timetable.period == given.period.seconds and timetable.criteria == given.criteria
+    invariant timetable.connections.is_empty()
+    invariant are_trains(timetable.trains, given.trains[..i], timetable.period)
+    invariant are_sites(timetable.stations, given.stations)
+    invariant every station in timetable.stations {
+      station.is_served_by(given.trains[..i], timetable.period)
+    }
+
+    timetable.add_train(train, station_positions)
+  }
+
   for promise in given.promises {
     timetable.add_promise(promise, station_positions, train_positions) catch fault {
       context = "promise from \"{promise.from}\" to \"{promise.to}\" at \"{promise.station}\""
@@ -67,6 +88,8 @@ pub fn Timetable.new(given: Plan) -> Timetable {
 
 // Maps each name to its position, and fails if one is repeated.
 fn positions(names: [Text], context: Str) -> Map<Text, Size> {
+  claim if succeeds { are_positions(result, names) }
+
   var found = Map<Text, Size>()
   for position, name in names {
     if found.has(name) { fail Mistake { context, fault: :repeated_name(name) } }
@@ -77,6 +100,9 @@ fn positions(names: [Text], context: Str) -> Map<Text, Size> {
 }
 
 fn station_without_trains(given: plan.Station) -> Station {
+  claim if succeeds { result.is_site_of(given) }
+  claim if succeeds { result.arrivals.is_empty() and result.departures.is_empty() }
+
   context = "station \"{given.name}\""
   places = positions(given.platforms + given.places, context)
   walkways = given.walkways.map(walkway => {
@@ -108,6 +134,27 @@ fn station_without_trains(given: plan.Station) -> Station {
 }
 
 fn Timetable.add_train(edit self, given: plan.Train, station_positions: Map<Text, Size>) {
+  proved require are_positions(station_positions, @stations.map(station => station.name))
+
+  claim identical(self, Timetable { ..old self, stations: @stations, trains: @trains })
+  claim if succeeds {
+    @trains == old @trains + [Train { name: given.name, interval: given.interval.seconds }]
+      and @period % given.interval.seconds == 0
+  }
+
+  claim @stations.size == (old @stations).size
+  claim if succeeds {
+    every s, station in @stations {
+      station.has_added(
+        old @stations[s],
+        given.stops,
+        (old @trains).size,
+        given.interval.seconds,
+        @period,
+      )
+    }
+  }
+
   interval = given.interval.seconds
   if @period % interval != 0 {
     fail Mistake { context: "train \"{given.name}\"", fault: :uneven_interval }
@@ -115,7 +162,12 @@ fn Timetable.add_train(edit self, given: plan.Train, station_positions: Map<Text
 
   @trains.push(Train { name: given.name, interval })
   train = TrainId.at(@trains, @trains.size - 1)
-  for stop in given.stops {
+  for i, stop in given.stops {
+    invariant @stations.size == (old @stations).size
+    invariant every s, station in @stations {
+      station.has_added(old @stations[s], given.stops[..i], Int(train), interval, @period)
+    }
+
     {
       position = station_positions.get(stop.station) else fail Fault.unknown_station
       @stations[position].add_stop(stop, train, interval, @period)
@@ -126,6 +178,15 @@ fn Timetable.add_train(edit self, given: plan.Train, station_positions: Map<Text
 }
 
 fn Station.add_stop(edit self, stop: plan.Stop, train: TrainId, interval: Period, period: Period) {
+  claim @has_same_site(old self)
+  claim if succeeds {
+    every event: Event {
+      @calls(event)
+        == (old self).calls(event)
+          + calls_of_stop(stop, @platforms, Int(train), interval, period, event)
+    }
+  }
+
   platform = @platforms.find(stop.platform) else fail Fault.unknown_platform(stop.platform)
   if stop.arrives is none and stop.departs is none { fail Fault.stop_without_times }
   if stop.arrives is none and not stop.delay_seconds.is_empty() {
@@ -135,6 +196,10 @@ fn Station.add_stop(edit self, stop: plan.Stop, train: TrainId, interval: Period
   if stop.arrives is some(arrives) {
     delays = Frozen.of(copy stop.delay_seconds)
     for run in 0..period / interval {
+      invariant @calls(:arrival)
+        == (old self).calls(:arrival)
+          + calls_of_stop(stop, @platforms, Int(train), interval, period, :arrival)[..run]
+
       time = arrives.seconds % interval + run * interval
       @arrivals.push(Arrival { train, platform, time, delays })
     }

@@ -1,5 +1,5 @@
 // A plan that has been checked, and arranged by station. `Timetable.new` makes one.
-part building
+part building, meaning
 
 import ./clock { Offset, Period, Seconds }
 import ./grading { Criteria }

@@ -1,0 +1,151 @@
+// What a plan means, for the claims on `Timetable.new`. None of this is built into the program.
+part of timetable
+
+pub type Event = arrival | departure
+
+// An arrival or a departure, whether it's read from a plan or from a timetable.
+pub spec data Call { train: Int, platform: Int?, time: Int, delays: List<Offset> }
+
+pub spec fn Arrival.call(self) -> Call {
+  Call { train: Int(@train), platform: @platform, time: @time, delays: @delays }
+}
+
+pub spec fn Departure.call(self) -> Call {
+  Call { train: Int(@train), platform: @platform, time: @time, delays: [] }
+}
+
+pub spec fn Station.calls(self, event: Event) -> [Call] {
+  match event {
+    :arrival => @arrivals.map(from => from.call())
+    :departure => @departures.map(to => to.call())
+  }
+}
+
+// The seconds of the period at which something happens, in order.
+pub spec fn times_of(once: Seconds, interval: Period, period: Period) -> [Int] {
+  range_list(0, period / interval).map(run => once % interval + run * interval)
+}
+
+// No run is lost or made up, so long as the interval divides the period.
+pub proof fn times_are_exact(once: Seconds, interval: Period, period: Period, time: Int) {
+  require period % interval == 0
+
+  claim times_of(once, interval, period).has(time)
+    == (0 <= time < period and clock.happens_at(time, once, interval))
+
+  if 0 <= time < period and clock.happens_at(time, once, interval) {
+    prove times_of(once, interval, period)[time / interval] == time
+  }
+}
+
+// A stop has an arrival for each run, and one departure that stands for all of them.
+spec fn calls_of_stop(
+  stop: plan.Stop,
+  platforms: [Text],
+  train: Int,
+  interval: Period,
+  period: Period,
+  event: Event,
+) -> [Call] {
+  platform = platforms.find(stop.platform)
+  match event {
+    :arrival => {
+      arrives = stop.arrives else return []
+      times_of(arrives.seconds, interval, period)
+        .map(time => Call { train, platform, time, delays: stop.delay_seconds })
+    }
+    :departure => {
+      departs = stop.departs else return []
+      [Call { train, platform, time: departs.seconds, delays: [] }]
+    }
+  }
+}
+
+spec fn calls_of_stops(
+  stops: [plan.Stop],
+  name: Str,
+  platforms: [Text],
+  train: Int,
+  interval: Period,
+  period: Period,
+  event: Event,
+) -> [Call] {
+  stop = stops.last() else return []
+  earlier = calls_of_stops(stops[..stops.size - 1], name, platforms, train, interval, period, event)
+  if stop.station != name { return earlier }
+  earlier + calls_of_stop(stop, platforms, train, interval, period, event)
+}
+
+// All the calls at one station, in the plan's order.
+pub spec fn calls_of_trains(
+  trains: [plan.Train],
+  name: Str,
+  platforms: [Text],
+  period: Period,
+  event: Event,
+) -> [Call] {
+  last = trains.last() else return []
+  train = trains.size - 1
+  calls_of_trains(trains[..train], name, platforms, period, event)
+    + calls_of_stops(last.stops, name, platforms, train, last.interval.seconds, period, event)
+}
+
+// The station has the plan's arrivals and departures, and no others.
+pub spec fn Station.is_served_by(self, trains: [plan.Train], period: Period) -> Bool {
+  every event: Event {
+    @calls(event) == calls_of_trains(trains, @name, @platforms, period, event)
+  }
+}
+
+spec fn Station.has_same_site(self, other: Station) -> Bool {
+  @name == other.name and @platforms == other.platforms and identical(@layout, other.layout)
+}
+
+spec fn are_positions(found: Map<Text, Size>, names: [Text]) -> Bool {
+  (every position, name in names { found.get(name) == position })
+    and every name, position in found { position < names.size and names[position] == name }
+}
+
+spec fn Station.has_added(
+  self,
+  before: Station,
+  stops: [plan.Stop],
+  train: Int,
+  interval: Period,
+  period: Period,
+) -> Bool {
+  @has_same_site(before) and every event: Event {
+    @calls(event)
+      == before.calls(event)
+        + calls_of_stops(stops, @name, @platforms, train, interval, period, event)
+  }
+}
+
+pub spec fn are_trains(trains: [Train], given: [plan.Train], period: Period) -> Bool {
+  trains.size == given.size and every i, train in trains {
+    train.name == given[i].name
+      and train.interval == given[i].interval.seconds
+      and period % train.interval == 0
+      and train.shift == 0
+  }
+}
+
+pub spec fn are_sites(stations: [Station], given: [plan.Station]) -> Bool {
+  stations.size == given.size and every i, station in stations { station.is_site_of(given[i]) }
+}
+
+// The station has the plan's platforms and walkways.
+spec fn Station.is_site_of(self, given: plan.Station) -> Bool {
+  places = given.platforms + given.places
+  @name == given.name
+    and @platforms == given.platforms
+    and @layout.walkways.size == given.walkways.size
+    and every i, walkway in @layout.walkways {
+      written = given.walkways[i]
+      places.find(written.from) == walkway.from
+        and places.find(written.to) == walkway.to
+        and walkway.time == written.seconds
+        and walkway.is_step_free == written.step_free
+        and walkway.is_one_way == written.one_way
+    }
+}
