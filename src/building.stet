@@ -54,6 +54,13 @@ pub fn Timetable.new(given: Plan) -> Timetable {
     every station in result.stations { station.is_served_by(given.trains, result.period) }
   }
 
+  // Each promise has a connection for every arrival that it covers, in order, and there are no
+  // others.
+  claim if succeeds {
+    covered_by_all(given.promises, result.stations, result.trains, result.period) is some(covered)
+      and result.links() == covered.links
+  }
+
   station_positions = positions(given.stations.map(station => station.name), "stations")
   train_positions = positions(given.trains.map(train => train.name), "trains")
   var timetable = Timetable {
@@ -76,7 +83,13 @@ pub fn Timetable.new(given: Plan) -> Timetable {
     timetable.add_train(train, station_positions)
   }
 
-  for promise in given.promises {
+  spec served = timetable
+  for i, promise in given.promises {
+    invariant identical(timetable, Timetable { ..served, connections: timetable.connections })
+    invariant covered_by_all(given.promises[..i], served.stations, served.trains, served.period)
+        is some(covered)
+      and timetable.links() == covered.links
+
     timetable.add_promise(promise, station_positions, train_positions) catch fault {
       context = "promise from \"{promise.from}\" to \"{promise.to}\" at \"{promise.station}\""
       fail Mistake { context, fault }
@@ -216,6 +229,14 @@ fn Timetable.add_promise(
   station_positions: Map<Text, Size>,
   train_positions: Map<Text, Size>,
 ) {
+  proved require are_positions(station_positions, @stations.map(station => station.name))
+  proved require are_positions(train_positions, @trains.map(train => train.name))
+  spec covered = covered_by(promise, old @stations, old @trains, old @period)
+
+  claim identical(self, Timetable { ..old self, connections: @connections })
+  claim succeeds == (covered is not none)
+  claim if covered is some(added) { @links() == (old self).links() + added.links }
+
   position = station_positions.get(promise.station) else fail Fault.unknown_station
   feeder = train_positions.get(promise.from) else fail Fault.unknown_train(promise.from)
   onward = train_positions.get(promise.to) else fail Fault.unknown_train(promise.to)
@@ -234,5 +255,15 @@ fn Timetable.add_promise(
   to = departures.first() else fail Fault.no_departure
 
   station = StationId.at(@stations, position)
-  for from in arrivals { @connections.push(Connection { station, from, to }) }
+  prove @stations.find_where(each => each.name == promise.station) == position
+  prove @trains.find_where(train => train.name == promise.from) == feeder
+  prove @trains.find_where(train => train.name == promise.to) == onward
+  prove covered is some(added)
+    and added.links == arrivals.map(from => Link { station: position, from, to })
+  for i, from in arrivals {
+    invariant @links()
+      == (old self).links() + arrivals[..i].map(each => Link { station: position, from: each, to })
+
+    @connections.push(Connection { station, from, to })
+  }
 }

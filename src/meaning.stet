@@ -149,3 +149,45 @@ spec fn Station.is_site_of(self, given: plan.Station) -> Bool {
         and walkway.is_one_way == written.one_way
     }
 }
+
+// ## Promises
+// The arrivals that a promise covers, each with the one departure that it's promised. It's none if
+// the promise can't be graded.
+pub spec fn covered_by(
+  promise: plan.Promise,
+  stations: [Station],
+  trains: [Train],
+  period: Period,
+) -> Covered? {
+  station = try stations.find_where(each => each.name == promise.station)
+  feeder = try trains.find_where(train => train.name == promise.from)
+  onward = try trains.find_where(train => train.name == promise.to)
+  runs = stations[station].arrivals.filter(from => Int(from.train) == feeder)
+  arrivals = if promise.arrives is some(picked) {
+    runs.filter(from => from.time == picked.seconds % period)
+  } else {
+    runs
+  }
+
+  [to] = stations[station].departures.filter(each => Int(each.train) == onward) else return none
+  if feeder == onward or arrivals.size == 0 { return none }
+  Covered { links: arrivals.map(from => Link { station, from, to }) }
+}
+
+pub spec data Link { station: Int, from: Arrival, to: Departure }
+pub spec data Covered { links: List<Link> }
+
+pub spec fn Timetable.links(self) -> [Link] {
+  @connections.map(each => Link { station: Int(each.station), from: each.from, to: each.to })
+}
+
+pub spec fn covered_by_all(
+  promises: [plan.Promise],
+  stations: [Station],
+  trains: [Train],
+  period: Period,
+) -> Covered? {
+  last = promises.last() else return Covered { links: [] }
+  earlier = try covered_by_all(promises[..promises.size - 1], stations, trains, period)
+  Covered { links: earlier.links + (try covered_by(last, stations, trains, period)).links }
+}
