@@ -44,22 +44,7 @@ fn Fault.message(self) -> Text {
 }
 
 pub fn Timetable.new(given: Plan) -> Timetable {
-  claim if succeeds {
-    result.period == given.period.seconds and result.criteria == given.criteria
-  }
-
-  claim if succeeds { are_trains(result.trains, given.trains, result.period) }
-  claim if succeeds { are_sites(result.stations, given.stations) }
-  claim if succeeds {
-    every station in result.stations { station.is_served_by(given.trains, result.period) }
-  }
-
-  // Each promise has a connection for every arrival that it covers, in order, and there are no
-  // others.
-  claim if succeeds {
-    covered_by_all(given.promises, result.stations, result.trains, result.period) is some(covered)
-      and result.links() == covered.links
-  }
+  claim if succeeds { result.is_built_from(given) }
 
   station_positions = positions(given.stations.map(station => station.name), "stations")
   train_positions = positions(given.trains.map(train => train.name), "trains")

@@ -1,6 +1,24 @@
 // What a plan means, for the claims on `Timetable.new`. None of this is built into the program.
 part of timetable
 
+// The timetable has all that the plan says, and nothing else.
+pub spec fn Timetable.is_built_from(self, given: Plan) -> Bool {
+  @period == given.period.seconds
+    and @criteria == given.criteria
+    and are_trains(@trains, given.trains, @period)
+    and are_distinct(given.trains.map(train => train.name))
+    and are_sites(@stations, given.stations)
+    and (every station in @stations { station.is_served_by(given.trains, @period) })
+    and covered_by_all(given.promises, @stations, @trains, @period) is some(covered)
+    and @links() == covered.links
+}
+
+spec fn are_distinct(names: [Text]) -> Bool {
+  every i, name in names {
+    every earlier in 0..i { names[earlier] != name }
+  }
+}
+
 pub type Event = arrival | departure
 
 // An arrival or a departure, whether it's read from a plan or from a timetable.
@@ -190,4 +208,60 @@ pub spec fn covered_by_all(
   last = promises.last() else return Covered { links: [] }
   earlier = try covered_by_all(promises[..promises.size - 1], stations, trains, period)
   Covered { links: earlier.links + (try covered_by(last, stations, trains, period)).links }
+}
+
+// No passenger's promise is lost. This is worded from the plan, and apart from `covered_by`.
+pub proof fn no_promise_is_lost(
+  given: Plan,
+  timetable: Timetable,
+  promise: plan.Promise,
+  train: Int,
+  stop: plan.Stop,
+  time: Int,
+) {
+  require timetable.is_built_from(given), is_promised(given, promise, train, stop, time)
+
+  claim any connection in timetable.connections { timetable.keeps(connection, promise, stop, time) }
+
+  promised_arrival_is_connected(given, timetable, promise, train, stop, time)
+}
+
+// The promise's feeder arrives at this stop at this second of the period, and the promise doesn't
+// pick another arrival.
+pub spec fn is_promised(
+  given: Plan,
+  promise: plan.Promise,
+  train: Int,
+  stop: plan.Stop,
+  time: Int,
+) -> Bool {
+  feeder = given.trains.get(train) else return false
+  arrives = stop.arrives else return false
+  given.promises.has(promise)
+    and feeder.name == promise.from
+    and feeder.stops.has(stop)
+    and stop.station == promise.station
+    and 0 <= time < given.period.seconds
+    and clock.happens_at(time, arrives.seconds, feeder.interval.seconds)
+    and if promise.arrives is some(picked) {
+      clock.happens_at(time, picked.seconds, given.period.seconds)
+    }
+}
+
+pub spec fn Timetable.keeps(
+  self,
+  connection: Connection,
+  promise: plan.Promise,
+  stop: plan.Stop,
+  time: Int,
+) -> Bool {
+  station = @stations.get(Int(connection.station)) else return false
+  feeder = @trains.get(Int(connection.from.train)) else return false
+  onward = @trains.get(Int(connection.to.train)) else return false
+  station.name == promise.station
+    and feeder.name == promise.from
+    and onward.name == promise.to
+    and station.platforms.find(stop.platform) == connection.from.platform
+    and connection.from.time == time
+    and connection.from.delays == stop.delay_seconds
 }

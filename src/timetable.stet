@@ -1,5 +1,5 @@
 // A plan that has been checked, and arranged by station. `Timetable.new` makes one.
-part building, meaning
+part building, meaning, proofs/timetable
 
 import ./clock { Offset, Period, Seconds }
 import ./grading { Criteria }

@@ -1,0 +1,153 @@
+// Says where each call and each connection comes from, one at a time.
+part of timetable
+
+pub proof fn stop_has_its_calls(
+  trains: [plan.Train],
+  station: Station,
+  period: Period,
+  train: Int,
+  stop: plan.Stop,
+  event: Event,
+  call: Call,
+) {
+  require 0 <= train < trains.size, trains[train].stops.has(stop), stop.station == station.name
+  require calls_of_stop(
+    stop,
+    station.platforms,
+    train,
+    trains[train].interval.seconds,
+    period,
+    event,
+  ).has(call)
+
+  claim calls_of_trains(trains, station.name, station.platforms, period, event).has(call)
+
+  last = trains.size - 1
+  if train < last {
+    stop_has_its_calls(trains[..last], station, period, train, stop, event, call)
+  } else {
+    stops_have_call(
+      trains[last].stops,
+      station,
+      train,
+      trains[last].interval.seconds,
+      period,
+      stop,
+      event,
+      call,
+    )
+  }
+}
+
+proof fn stops_have_call(
+  stops: [plan.Stop],
+  station: Station,
+  train: Int,
+  interval: Period,
+  period: Period,
+  stop: plan.Stop,
+  event: Event,
+  call: Call,
+) {
+  require stops.has(stop), stop.station == station.name
+  require calls_of_stop(stop, station.platforms, train, interval, period, event).has(call)
+
+  claim calls_of_stops(stops, station.name, station.platforms, train, interval, period, event)
+    .has(call)
+
+  if stops[stops.size - 1] != stop {
+    stops_have_call(stops[..stops.size - 1], station, train, interval, period, stop, event, call)
+  }
+}
+
+pub proof fn promise_has_its_links(
+  promises: [plan.Promise],
+  stations: [Station],
+  trains: [Train],
+  period: Period,
+  promise: plan.Promise,
+) {
+  require promises.has(promise)
+
+  claim if covered_by_all(promises, stations, trains, period) is some(all) {
+    covered_by(promise, stations, trains, period) is some(own)
+      and every link in own.links { all.links.has(link) }
+  }
+
+  if promises[promises.size - 1] != promise {
+    promise_has_its_links(promises[..promises.size - 1], stations, trains, period, promise)
+  }
+}
+
+// What `covered_by` asks of each link.
+spec fn Timetable.covers(self, promise: plan.Promise, link: Link) -> Bool {
+  position = @stations.find_where(each => each.name == promise.station) else return false
+  link.station == position
+    and @trains.find_where(train => train.name == promise.from) == Int(link.from.train)
+    and @trains.find_where(train => train.name == promise.to) == Int(link.to.train)
+    and @stations[position].arrivals.has(link.from)
+    and @stations[position].departures.has(link.to)
+    and if promise.arrives is some(picked) { link.from.time == picked.seconds % @period }
+}
+
+proof fn covered_exactly(timetable: Timetable, promise: plan.Promise, own: Covered, link: Link) {
+  require covered_by(promise, timetable.stations, timetable.trains, timetable.period) == own
+
+  claim own.links.size > 0
+  claim if own.links.has(link) { timetable.covers(promise, link) }
+  claim if timetable.covers(promise, link) { own.links.has(link) }
+
+  if timetable.covers(promise, link) {
+    station = timetable.stations[link.station]
+    prove station.departures.filter(each => Int(each.train) == Int(link.to.train)).has(link.to)
+    runs = station.arrivals.filter(from => Int(from.train) == Int(link.from.train))
+    prove runs.has(link.from)
+    if promise.arrives is some(picked) {
+      prove runs.filter(from => from.time == picked.seconds % timetable.period).has(link.from)
+    }
+  }
+}
+
+proof fn promised_arrival_is_connected(
+  given: Plan,
+  timetable: Timetable,
+  promise: plan.Promise,
+  train: Int,
+  stop: plan.Stop,
+  time: Int,
+) {
+  require timetable.is_built_from(given), is_promised(given, promise, train, stop, time)
+
+  claim any connection in timetable.connections { timetable.keeps(connection, promise, stop, time) }
+
+  promise_has_its_links(
+    given.promises, timetable.stations, timetable.trains, timetable.period, promise,
+  )
+  position = timetable.stations.find_where(each => each.name == promise.station) else return
+  station = timetable.stations[position]
+  arrives = stop.arrives else return
+  interval = given.trains[train].interval.seconds
+  prove timetable.trains[train].interval == interval
+  times_are_exact(arrives.seconds, interval, timetable.period, time)
+  call = Call {
+    train,
+    platform: station.platforms.find(stop.platform),
+    time,
+    delays: stop.delay_seconds,
+  }
+
+  stop_has_its_calls(given.trains, station, timetable.period, train, stop, :arrival, call)
+  prove station.calls(:arrival).has(call)
+  prove any each in station.arrivals { each.call() == call }
+  from = station.arrivals.first_where(each => each.call() == call) else return
+  prove timetable.trains.find_where(each => each.name == promise.from) == train
+  own = covered_by(promise, timetable.stations, timetable.trains, timetable.period) else return
+  covered_exactly(timetable, promise, own, own.links[0])
+  link = Link { ..own.links[0], from }
+  if promise.arrives is some(picked) { prove time == picked.seconds % timetable.period }
+  prove timetable.covers(promise, link)
+  covered_exactly(timetable, promise, own, link)
+  prove timetable.links().has(link)
+  at = timetable.links().find(link) else return
+  prove timetable.keeps(timetable.connections[at], promise, stop, time)
+}
