@@ -46,6 +46,14 @@ fn Fault.message(self) -> Text {
 pub fn Timetable.new(given: Plan) -> Timetable {
   claim if succeeds { result.is_built_from(given) }
 
+  // The walking times don't depend on the trains.
+  claim if succeeds {
+    every i, station in result.stations {
+      station_without_trains(given.stations[i]) returns _
+        and identical(station.layout, station_without_trains(given.stations[i]).layout)
+    }
+  }
+
   station_positions = positions(given.stations.map(station => station.name), "stations")
   train_positions = positions(given.trains.map(train => train.name), "trains")
   var timetable = Timetable {
@@ -56,7 +64,10 @@ pub fn Timetable.new(given: Plan) -> Timetable {
     connections: [],
   }
 
+  spec bare = timetable.stations
   for i, train in given.trains {
+    invariant timetable.stations.size == bare.size
+      and every s, station in timetable.stations { station.has_same_site(bare[s]) }
     invariant timetable.period == given.period.seconds and timetable.criteria == given.criteria
     invariant timetable.connections.is_empty()
     invariant are_trains(timetable.trains, given.trains[..i], timetable.period)

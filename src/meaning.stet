@@ -57,7 +57,7 @@ pub proof fn times_are_exact(once: Seconds, interval: Period, period: Period, ti
 }
 
 // A stop has an arrival for each run, and one departure that stands for all of them.
-spec fn calls_of_stop(
+pub spec fn calls_of_stop(
   stop: plan.Stop,
   platforms: [Text],
   train: Int,

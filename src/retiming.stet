@@ -91,3 +91,19 @@ pub proof fn others_are_unaffected(
     after == before
   }
 }
+
+// Retiming both of a connection's trains by the same amount leaves its wait and grades unchanged.
+pub proof fn moving_both_changes_nothing(
+  timetable: Timetable,
+  seconds: Offset,
+  connection: Connection,
+) {
+  require connection.from.train != connection.to.train
+
+  claim if timetable.retimed(connection.from.train, seconds) returns halfway
+      and halfway.retimed(connection.to.train, seconds) returns retimed
+      and connections.grade_one(timetable, connection) returns before
+      and connections.grade_one(retimed, connection) returns after {
+    after == before
+  }
+}

@@ -80,7 +80,7 @@ pub proof fn promise_has_its_links(
 }
 
 // What `covered_by` asks of each link.
-spec fn Timetable.covers(self, promise: plan.Promise, link: Link) -> Bool {
+pub spec fn Timetable.covers(self, promise: plan.Promise, link: Link) -> Bool {
   position = @stations.find_where(each => each.name == promise.station) else return false
   link.station == position
     and @trains.find_where(train => train.name == promise.from) == Int(link.from.train)
@@ -105,6 +105,100 @@ proof fn covered_exactly(timetable: Timetable, promise: plan.Promise, own: Cover
     if promise.arrives is some(picked) {
       prove runs.filter(from => from.time == picked.seconds % timetable.period).has(link.from)
     }
+  }
+}
+
+pub proof fn covered_link_is_listed(
+  given: Plan,
+  timetable: Timetable,
+  promise: plan.Promise,
+  link: Link,
+) {
+  require timetable.is_built_from(given),
+    given.promises.has(promise),
+    timetable.covers(promise, link)
+
+  claim timetable.links().has(link)
+
+  promise_has_its_links(
+    given.promises, timetable.stations, timetable.trains, timetable.period, promise,
+  )
+  own = covered_by(promise, timetable.stations, timetable.trains, timetable.period) else return
+  covered_exactly(timetable, promise, own, link)
+}
+
+pub proof fn link_has_promise(timetable: Timetable, promises: [plan.Promise], link: Link) {
+  require covered_by_all(promises, timetable.stations, timetable.trains, timetable.period)
+      is some(all)
+    and all.links.has(link)
+
+  claim any promise in promises { timetable.covers(promise, link) }
+
+  last = promises.last() else return
+  own = covered_by(last, timetable.stations, timetable.trains, timetable.period) else return
+  if own.links.has(link) {
+    covered_exactly(timetable, last, own, link)
+  } else {
+    link_has_promise(timetable, promises[..promises.size - 1], link)
+  }
+}
+
+pub spec fn is_call_of(
+  stop: plan.Stop,
+  station: Station,
+  interval: Period,
+  period: Period,
+  event: Event,
+  call: Call,
+) -> Bool {
+  stop.station == station.name
+    and calls_of_stop(stop, station.platforms, call.train, interval, period, event).has(call)
+}
+
+pub proof fn call_has_stop(
+  trains: [plan.Train],
+  station: Station,
+  period: Period,
+  event: Event,
+  call: Call,
+) {
+  require calls_of_trains(trains, station.name, station.platforms, period, event).has(call)
+
+  claim trains.get(call.train) is some(train) and any stop in train.stops {
+    is_call_of(stop, station, train.interval.seconds, period, event, call)
+  }
+
+  last = trains.last() else return
+  earlier = trains[..trains.size - 1]
+  if calls_of_trains(earlier, station.name, station.platforms, period, event).has(call) {
+    call_has_stop(earlier, station, period, event, call)
+  } else {
+    call_is_among_stops(
+      last.stops, station, earlier.size, last.interval.seconds, period, event, call,
+    )
+  }
+}
+
+proof fn call_is_among_stops(
+  stops: [plan.Stop],
+  station: Station,
+  train: Int,
+  interval: Period,
+  period: Period,
+  event: Event,
+  call: Call,
+) {
+  require calls_of_stops(stops, station.name, station.platforms, train, interval, period, event)
+    .has(call)
+
+  claim call.train == train
+    and any stop in stops { is_call_of(stop, station, interval, period, event, call) }
+
+  if stops.size == 0 { return }
+  earlier = stops[..stops.size - 1]
+  if calls_of_stops(earlier, station.name, station.platforms, train, interval, period, event)
+      .has(call) {
+    call_is_among_stops(earlier, station, train, interval, period, event, call)
   }
 }
 
@@ -150,4 +244,14 @@ proof fn promised_arrival_is_connected(
   prove timetable.links().has(link)
   at = timetable.links().find(link) else return
   prove timetable.keeps(timetable.connections[at], promise, stop, time)
+}
+
+pub proof fn same_stations_have_same_walks(given: Plan, other: Plan) {
+  require given.stations == other.stations
+
+  claim if Timetable.new(given) returns first and Timetable.new(other) returns second {
+    first.stations.size == second.stations.size and every i, station in first.stations {
+      identical(station.layout, second.stations[i].layout)
+    }
+  }
 }
