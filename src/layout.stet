@@ -112,7 +112,7 @@ spec fn time_of(legs: [Leg]) -> Int { legs.sum(leg => leg.walkway.time) }
 // No route is quicker than `found`, which is only none if there's no route, and some route takes
 // exactly that long. The last part leaves out walkways of 0 seconds, as the graph library's proof
 // does.
-spec fn is_quickest(found: Size?, walkways: [Walkway], from: Int, to: Int) -> Bool {
+pub spec fn is_quickest(found: Size?, walkways: [Walkway], from: Int, to: Int) -> Bool {
   (every route: Route {
     if joins(route.legs, walkways, from, to) { found is some(time) and time <= time_of(route.legs) }
   })

@@ -41,15 +41,31 @@ pub data Departure { train: TrainId, platform: Size, time: Seconds }
 pub data Connection { station: StationId, from: Arrival, to: Departure }
 
 pub fn Timetable.find_station(self, name: Str) -> StationId? {
+  claim if result is some(id) {
+    @stations[id].name == name
+  } else {
+    @stations.all(station => station.name != name)
+  }
+
   StationId.at(@stations, try @stations.find_where(station => station.name == name))
 }
 
 pub fn Timetable.find_train(self, name: Str) -> TrainId? {
+  claim if result is some(id) {
+    @trains[id].name == name
+  } else {
+    @trains.all(train => train.name != name)
+  }
+
   TrainId.at(@trains, try @trains.find_where(train => train.name == name))
 }
 
 // Returns the walking time from an arrival's platform to a departure's, or none if there's no path.
 pub fn Station.walk_time(self, from: Arrival, to: Departure, access: Access) -> Size? {
+  spec usable = @layout.walkways.filter(walkway => walkway.is_step_free or access == :stairs)
+
+  claim layout.is_quickest(result, usable, from.platform, to.platform)
+
   @layout.walk_time(from.platform, to.platform, access)
 }
 
@@ -73,6 +89,9 @@ pub spec fn Timetable.leaves_after(self, from: Arrival, to: Departure, seconds: 
 
 // Returns the time in the period, such as the time past the hour, this long after an arrival.
 pub fn Timetable.time_after(self, from: Arrival, seconds: Size) -> Seconds {
+  claim result < @period
+  claim clock.happens_at(result, from.time + @trains[from.train].shift + seconds, @period)
+
   (@arrival_time(from) + seconds).floor_mod(@period)
 }
 
