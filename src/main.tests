@@ -1,5 +1,6 @@
 // These tests run the real main on a simulated machine.
 import server/scenarios { CommandResult, run_command, start_command, write_file }
+import ./model { World }
 
 const example: Str = embed "../examples/mittelland.json"
 
@@ -77,6 +78,55 @@ test "retime moves a train by minutes and seconds, in either direction" with sce
       == CommandResult { stdout: "0 losses, 0 gains\n" }
     expect run_command("retime plan.json S8 --by 1.5")
       == refusal(2, "--by must be minutes, or minutes and seconds, such as 2 or -1:30 (see --help)")
+  })
+}
+
+// Runs a command that has to succeed, and returns the lines that it prints.
+fn printed(arguments: Str) -> List<Text> {
+  answer = run_command(arguments)
+  expect answer.exit_code == 0 and answer.stderr == ""
+  single_spaced(answer.stdout.lines().map(line => copy line))
+}
+
+fn single_spaced(lines: [Text]) -> List<Text> { lines.map(line => line.words().list().join(" ")) }
+
+test "every row that grade prints matches the model" (world: World) with scenarios {
+  with_tool(() => {
+    write_file("drawn.json", world.source())
+    expect printed("grade drawn.json")[1..] == single_spaced(world.printed_grades())
+  })
+}
+
+test "every row that transfers prints matches the model" (
+  world: World,
+  station: model.Stop,
+  feeder: model.Which?,
+) with scenarios {
+  filter: Text = if feeder is some(number) { "--from T{number}" } else { "" }
+  with_tool(() => {
+    write_file("drawn.json", world.source())
+    expect printed("transfers drawn.json S{station} {filter}")[1..]
+      == world.printed_transfers(station, feeder)
+  })
+}
+
+test "every row that retime prints matches the model" (
+  world: World,
+  train: model.Which,
+  ticks: model.Move,
+) with scenarios {
+  (losses, gains) = world.printed_effects(train, ticks)
+  totals = "{losses.size.with_noun("loss", "losses")}, {gains.size.with_noun("gain", "gains")}"
+  var expected: List<Text> = [totals]
+  if losses.size + gains.size > 0 {
+    expected = ["effect station from arrived to path wait grade why"]
+      + single_spaced(losses + gains)
+      + ["", totals]
+  }
+
+  with_tool(() => {
+    write_file("drawn.json", world.source())
+    expect printed("retime drawn.json T{train} --by {world.written_move(ticks)}") == expected
   })
 }
 

@@ -1,5 +1,6 @@
 // Compares the whole library, from a plan to its answers, with a model that watches the station
 // clock tick by tick. The period is 12 ticks, so that ties and wrapping are common.
+import json
 import ./connections { Graded }
 import ./grading { Criteria, Grade }
 import ./layout { Access }
@@ -20,11 +21,11 @@ table Scale | tick: Int {
 
 type Few = Int where 0 <= it <= 4
 type Written = Int where 0 <= it <= 30
-type Move = Int where -30 <= it <= 30
+pub type Move = Int where -30 <= it <= 30
 type Delay = Int where -6 <= it <= 6
-type Stop = Int where 0 <= it < 2   // One of two stations.
-type Which = Int where 0 <= it < 3  // One of three trains, or of three platforms.
-type Place = Int where 0 <= it < 5  // The platforms, and then two other places.
+pub type Stop = Int where 0 <= it < 2   // One of two stations.
+pub type Which = Int where 0 <= it < 3  // One of three trains, or of three platforms.
+type Place = Int where 0 <= it < 5      // The platforms, and then two other places.
 
 table Repeat | ticks: Int {
   once       | 12
@@ -55,7 +56,7 @@ data Extra { connection: u8, periods_late: Few? }
 type Extras = List<Extra> where it.size <= 4
 
 // Three trains, each of which is promised a connection to the others wherever that's allowed.
-data World {
+pub data World {
   scale: Scale,
   lines: [Line; 3],
   links: [List<Link>; 2],
@@ -203,7 +204,16 @@ fn World.walk(self, route: Route, access: Access) -> Int? {
 // Says which connection or transfer an answer is about. From here on, all times are in seconds.
 data Label { station: Int, trains: (Int, Int), platforms: (Int, Int), arrives: Int }
 
-data Verdict { label: Label, wait: Int, walk: Int?, made: Int, samples: Int, grade: Grade }
+data Verdict {
+  label: Label,
+  wait: Int,
+  walk: Int?,
+  made: Int,
+  samples: Int,
+  grade: Grade,
+  why: Text,
+}
+
 data Catch { label: Label, walk: Int?, wait: Int? }
 
 // `moves` has each train's retiming.
@@ -232,23 +242,27 @@ fn World.verdicts(self, promises: [Promise], moves: [Int], access: Access) -> Li
     walk = @walk(route, access)
     delays = route.from.call.delays
     missed = delays.count(delay => walk is none or walk is some(ticks) and delay + ticks > wait)
+    (grade, why) = @grade(wait, walk, missed, delays.size)
     Verdict {
       label: @label(route, moves),
       wait: @seconds(wait),
       walk: walk.map(ticks => @seconds(ticks)),
       made: delays.size - missed,
       samples: delays.size,
-      grade: @grade(wait, walk, missed, delays.size),
+      grade,
+      why,
     }
   })
 }
 
-fn World.grade(self, wait: Int, path: Int?, missed: Int, samples: Int) -> Grade {
-  walk = path else return :broken
-  if walk > wait or wait > 2 * @slow_after + @slow_for { return :broken }
-  if wait > 2 * @slow_after { return :slow }
-  if wait - walk < @min_spare or missed * 100 > (100 - @min_made) * samples { return :tight }
-  :comfortable
+fn World.grade(self, wait: Int, path: Int?, missed: Int, samples: Int) -> (Grade, Text) {
+  walk = path else return (:broken, "no path")
+  if walk > wait { return (:broken, "shorter than the walk") }
+  if wait > 2 * @slow_after + @slow_for { return (:broken, "wait over the limit") }
+  if wait > 2 * @slow_after { return (:slow, "long wait") }
+  if wait - walk < @min_spare { return (:tight, "little time to spare") }
+  if missed * 100 > (100 - @min_made) * samples { return (:tight, "often missed") }
+  (:comfortable, "")
 }
 
 // The catches are in order of arrival, and then in the plan's order.
@@ -266,6 +280,89 @@ fn World.catches(self, station: Int, moves: [Int], access: Access) -> List<Catch
     })
     .sorted_by(found => found.label.arrives)
 }
+
+// ## What the command prints
+// These give the lines below each table's heading. main.tests compares them word by word.
+pub fn World.source(self) -> Text { json.encode(@plan(@promises())) }
+
+pub fn World.printed_grades(self) -> List<Text> {
+  stairs = @verdicts(@promises(), [0, 0, 0], :stairs)
+  step_free = @verdicts(@promises(), [0, 0, 0], :step_free)
+  var lines = List<Text>()
+  for i in 0..stairs.size {
+    lines.push(@grade_line(stairs[i], "stairs"))
+    lines.push(@grade_line(step_free[i], "step-free"))
+  }
+
+  lines + ["", "stairs: {totals(stairs)}", "step-free: {totals(step_free)}"]
+}
+
+fn World.grade_line(self, verdict: Verdict, path: Str) -> Text {
+  Verdict { label, wait, walk, made, samples, grade, why } = verdict
+  walked: Text = if walk is some(seconds) { duration(seconds) } else { "-" }
+  record: Text = if samples == 0 { "no data" } else { "{made}/{samples}" }
+  "{@heading(label)} {@time_of_period(label.arrives + wait)} {duration(wait)} {path} {walked} {record} {grade} {why}"
+}
+
+fn totals(verdicts: [Verdict]) -> Text {
+  [Grade.comfortable, :tight, :slow, :broken]
+    .map(grade => "{verdicts.count(verdict => verdict.grade == grade)} {grade}")
+    .join(", ")
+}
+
+pub fn World.printed_transfers(self, station: Stop, feeder: Which?) -> List<Text> {
+  stairs = @catches(station, [0, 0, 0], :stairs)
+  step_free = @catches(station, [0, 0, 0], :step_free)
+  var lines = List<Text>()
+  for i, found in stairs {
+    Label { trains: (from, to), platforms, arrives, .. } = found.label
+    if feeder is not none and feeder != from { continue }
+    route = "T{from} {@time_of_period(arrives)} T{to} P{platforms.0} > P{platforms.1}"
+    lines.push("{route} {@catch_words(found)} {@catch_words(step_free[i])}")
+  }
+
+  lines
+}
+
+fn World.catch_words(self, found: Catch) -> Text {
+  (some(walk), some(wait)) = (found.walk, found.wait) else return "no path - -"
+  "{duration(walk)} {@time_of_period(found.label.arrives + wait)} {duration(wait)}"
+}
+
+// Returns the losses and then the gains.
+pub fn World.printed_effects(self, train: Which, ticks: Move) -> (List<Text>, List<Text>) {
+  moves = List.filled_by(3, i => if i == train { ticks } else { 0 })
+  before = [Access.stairs, :step_free].map(access => @verdicts(@promises(), [0, 0, 0], access))
+  after = [Access.stairs, :step_free].map(access => @verdicts(@promises(), moves, access))
+  var losses = List<Text>(), gains = List<Text>()
+  for i in 0..before[0].size {
+    for access, path in ["stairs", "step-free"] {
+      was = before[access][i]
+      now = after[access][i]
+      waits = "{duration(was.wait)} > {duration(now.wait)}"
+      change = "{@heading(was.label)} {path} {waits} {was.grade} > {now.grade} {now.why}"
+      if Int(now.grade) > Int(was.grade) { losses.push("loss {change}") }
+      if Int(now.grade) < Int(was.grade) { gains.push("gain {change}") }
+    }
+  }
+
+  (losses, gains)
+}
+
+pub fn World.written_move(self, ticks: Move) -> Text {
+  if ticks < 0 { "-{duration(@seconds(-ticks))}" } else { duration(@seconds(ticks)) }
+}
+
+fn World.heading(self, label: Label) -> Text {
+  "S{label.station} T{label.trains.0} {@time_of_period(label.arrives)} T{label.trains.1}"
+}
+
+fn World.time_of_period(self, seconds: Int) -> Text {
+  past = seconds % @seconds(period)
+  "{(past / 60).zero_pad(2)}:{(past % 60).zero_pad(2)}"
+}
+
+fn duration(seconds: Int) -> Text { "{seconds / 60}:{(seconds % 60).zero_pad(2)}" }
 
 // ## The library's answers, in the model's terms
 fn World.moved(self, moves: [Move; 3]) -> Timetable {
@@ -300,6 +397,7 @@ fn verdict_of(timetable: Timetable, graded: Graded, access: Access) -> Verdict {
     made: assessment.made,
     samples: assessment.samples,
     grade: graded.grade(access),
+    why: assessment.reason.message,
   }
 }
 

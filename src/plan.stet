@@ -46,20 +46,20 @@ pub data Interval { seconds: Period }
 Plan is Json
 Train is Json { interval as "every" }
 
-Time is Shown {
+pub Time is Shown {
   fn text(self) -> Text { clock.show(@seconds) }
 }
 
-Time is FromText {
+pub Time is FromText {
   misfit = "must be minutes, or minutes and seconds such as 28:30"
   fn read(text: Str) -> Time? { Time { seconds: try clock.parse(text) } }
 }
 
-Interval is Shown {
+pub Interval is Shown {
   fn text(self) -> Text { clock.show(@seconds) }
 }
 
-Interval is FromText {
+pub Interval is FromText {
   misfit = "must be minutes, or minutes and seconds, from 0:01 to 1440:00"
   fn read(text: Str) -> Interval? { Interval { seconds: try Period.of(try clock.parse(text)) } }
 }
