@@ -36,6 +36,8 @@ test "a walkway joins two different places in its station" {
   expect mistake_in(given) == `station "Olten": there's no platform or place "bridge"`
   given.stations[0].walkways[0].to = "1"
   expect mistake_in(given) == `station "Olten": a walkway leads from "1" to itself`
+  given.stations[0].walkways[0].from = "tunnel"
+  expect mistake_in(given) == `station "Olten": there's no platform or place "tunnel"`
 }
 
 test "a train repeats a whole number of times in the period" {
@@ -118,6 +120,18 @@ test "a promise that can't be graded is refused, and not left out" {
   expect fault_in(promise("IC", "Loop")) == :several_departures
   expect mistake_in(promising(plan.Promise { ..promise("IC", "S1"), arrives: time("29") }))
     == `promise from "IC" to "S1" at "Olten": the feeder doesn't arrive there at 29:00`
+}
+
+test "a refused promise says what's wrong with it" {
+  (from, to, message) = each(
+    ("IR", "S1", `there's no train "IR"`),
+    ("IC", "IC", "it needs two different trains"),
+    ("S1", "IC", "the feeder doesn't arrive there"),
+    ("Loop", "IC", "the onward train doesn't depart from there"),
+    ("IC", "Loop", "the onward train departs from there more than once in a run"),
+  )
+  expect mistake_in(promising(promise(from, to)))
+    == "promise from \"{from}\" to \"{to}\" at \"Olten\": {message}"
 }
 
 test "moving trains moves their times round the period" {

@@ -30,5 +30,11 @@ expect_exit 1 "$PROGRAM" transfers damaged.json Olten
 expect_exit 2 "$PROGRAM" transfers missing.json Olten
 expect_text err 'no such file or folder'
 
+# A table that didn't reach its reader mustn't look like an answer.
+if [ -c /dev/full ]; then
+  expect_exit 3 sh -c '"$PROGRAM" grade plan.json > /dev/full'
+  expect_text err 'the output is incomplete'
+fi
+
 expect_exit 0 "$PROGRAM" --help
 expect_text out usage
