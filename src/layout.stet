@@ -70,11 +70,6 @@ fn quickest_walks(platform_count: Size, place_count: Size, walkways: [Walkway]) 
 
   var walks = WalkTimes()
   for from in 0..platform_count {
-    invariant walks.size == from and every row in walks { row.size == platform_count }
-    invariant every done in 0..from {
-      every to in 0..platform_count { is_quickest(walks[done][to], walkways, done, to) }
-    }
-
     // allow(slow-guard): the list that it checks has one item.
     paths = network.shortest_paths([from], times)
 

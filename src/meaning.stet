@@ -109,7 +109,7 @@ pub spec fn calls_of_trains(
 }
 
 // The station has the plan's arrivals and departures, and no others.
-pub spec fn Station.is_served_by(self, trains: [plan.Train], period: Period) -> Bool {
+spec fn Station.is_served_by(self, trains: [plan.Train], period: Period) -> Bool {
   every event: Event {
     @calls(event) == calls_of_trains(trains, @name, @platforms, period, event)
   }
@@ -139,7 +139,7 @@ spec fn Station.has_added(
   }
 }
 
-pub spec fn are_trains(trains: [Train], given: [plan.Train], period: Period) -> Bool {
+spec fn are_trains(trains: [Train], given: [plan.Train], period: Period) -> Bool {
   trains.size == given.size and every i, train in trains {
     train.name == given[i].name
       and train.interval == given[i].interval.seconds
@@ -148,7 +148,7 @@ pub spec fn are_trains(trains: [Train], given: [plan.Train], period: Period) -> 
   }
 }
 
-pub spec fn are_sites(stations: [Station], given: [plan.Station]) -> Bool {
+spec fn are_sites(stations: [Station], given: [plan.Station]) -> Bool {
   stations.size == given.size and every i, station in stations { station.is_site_of(given[i]) }
 }
 

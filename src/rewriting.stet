@@ -32,7 +32,6 @@ pub proof fn writing_times_later_changes_no_grade(
   if Timetable.new(given) returns planned
       and Timetable.new(later) returns rewritten
       and planned.connections.has(connection) {
-    timetable.same_stations_have_same_walks(given, later)
     counterpart_exists(given, later, seconds, planned, rewritten, connection)
     moved = rewritten.connections.first_where(
       each => is_counterpart(planned, connection, each, seconds)

@@ -73,13 +73,6 @@ proof fn search_is_settled(
 
   claim is_settled(row, walkways, start)
 
-  prove every e in 0..edges.size { 0 <= edges[e].0 < row.size and 0 <= edges[e].1 < row.size }
-  prove every e in 0..edges.size {
-    if paths.has_path(edges[e].0) {
-      paths.cost_spec(edges[e].1) <= paths.cost_spec(edges[e].0) + times[e]
-    }
-  }
-
   prove every e in 0..edges.size { is_no_shortcut(row, edges[e].0, edges[e].1, times[e]) }
   prove every n in 0..row.size {
     if row[n] is not none and n != start {

@@ -16,25 +16,16 @@ proof fn counterpart_exists(
   claim any moved in rewritten.connections { is_counterpart(planned, connection, moved, seconds) }
 
   link = Link { station: Int(connection.station), from: connection.from, to: connection.to }
-  prove planned.links().has(link)
   timetable.link_has_promise(planned, given.promises, link)
   number = given.promises.find_where(promise => planned.covers(promise, link)) else return
   station = rewritten.stations[link.station]
 
   call_is_moved(given, later, seconds, planned, rewritten, link.station, :arrival, link.from.call())
-  prove any each in station.arrivals {
-    is_moved(given, link.from.call(), each.call(), seconds, :arrival)
-  }
-
   from = station.arrivals.first_where(
     each => is_moved(given, link.from.call(), each.call(), seconds, :arrival)
   ) else return
 
   call_is_moved(given, later, seconds, planned, rewritten, link.station, :departure, link.to.call())
-  prove any each in station.departures {
-    is_moved(given, link.to.call(), each.call(), seconds, :departure)
-  }
-
   to = station.departures.first_where(
     each => is_moved(given, link.to.call(), each.call(), seconds, :departure)
   ) else return

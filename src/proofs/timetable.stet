@@ -60,7 +60,7 @@ proof fn stops_have_call(
   }
 }
 
-pub proof fn promise_has_its_links(
+proof fn promise_has_its_links(
   promises: [plan.Promise],
   stations: [Station],
   trains: [Train],
@@ -136,9 +136,7 @@ pub proof fn link_has_promise(timetable: Timetable, promises: [plan.Promise], li
 
   last = promises.last() else return
   own = covered_by(last, timetable.stations, timetable.trains, timetable.period) else return
-  if own.links.has(link) {
-    covered_exactly(timetable, last, own, link)
-  } else {
+  if not own.links.has(link) {
     link_has_promise(timetable, promises[..promises.size - 1], link)
   }
 }
@@ -232,26 +230,11 @@ proof fn promised_arrival_is_connected(
 
   stop_has_its_calls(given.trains, station, timetable.period, train, stop, :arrival, call)
   prove station.calls(:arrival).has(call)
-  prove any each in station.arrivals { each.call() == call }
   from = station.arrivals.first_where(each => each.call() == call) else return
   prove timetable.trains.find_where(each => each.name == promise.from) == train
   own = covered_by(promise, timetable.stations, timetable.trains, timetable.period) else return
-  covered_exactly(timetable, promise, own, own.links[0])
   link = Link { ..own.links[0], from }
-  if promise.arrives is some(picked) { prove time == picked.seconds % timetable.period }
   prove timetable.covers(promise, link)
   covered_exactly(timetable, promise, own, link)
   prove timetable.links().has(link)
-  at = timetable.links().find(link) else return
-  prove timetable.keeps(timetable.connections[at], promise, stop, time)
-}
-
-pub proof fn same_stations_have_same_walks(given: Plan, other: Plan) {
-  require given.stations == other.stations
-
-  claim if Timetable.new(given) returns first and Timetable.new(other) returns second {
-    first.stations.size == second.stations.size and every i, station in first.stations {
-      identical(station.layout, second.stations[i].layout)
-    }
-  }
 }
