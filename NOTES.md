@@ -26,7 +26,8 @@ SPEC.md is a short brief. These are the readings that the program takes, for the
 ## Other rules
 - A passenger who reaches the platform in the second that the train leaves catches it.
 - Changing trains on the same platform takes no time. A walkway from a place to itself is refused.
-- A walkway leads both ways unless it's `one_way`, and a path may cross other platforms.
+- A walkway leads both ways unless it's `one_way`, and may take 0 seconds. A path may cross other
+  platforms.
 - A time past the end of the period wraps round, so `"75"` is minute 15 of an hourly timetable.
 - A stop's recorded delays stand for all the train's runs, and move with it when it's retimed. A
   negative one is an early arrival.
@@ -36,6 +37,9 @@ SPEC.md is a short brief. These are the readings that the program takes, for the
 - `transfers` assumes that trains are on time. It lists the next run that can be reached however long
   the wait is, and doesn't list staying on the same line.
 - `grade` lists promises in the plan's order, and one that's given twice is listed twice.
+- If a feeder calls twice at a station, a promise covers both calls. If they arrive in the same
+  second, `arrives` picks both.
+- `transfers` lists each departure of a train that leaves the station more than once in a run.
 - The first mistake in a plan stops the run, and nothing is graded. Unknown fields are mistakes, and
   names have to match exactly.
 - A promise is refused if both trains are the same, or if the onward train departs from that station
