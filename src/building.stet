@@ -43,7 +43,7 @@ fn Fault.message(self) -> Text {
   }
 }
 
-pub fn Timetable.new(given: Plan) -> Timetable {
+pub fn Timetable.new(given: Plan) -> Timetable fails Mistake {
   claim if succeeds { result.is_built_from(given) }
 
   // The walking times don't depend on the trains.

@@ -1,4 +1,5 @@
 // Times in a repeating timetable. All of them are whole seconds.
+pub module
 
 // A duration, or a time since the start of the period. The limit is that of a path's cost in the
 // graph library, and is over a century.

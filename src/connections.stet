@@ -1,4 +1,6 @@
 // Grades the connections that a timetable promises.
+pub module
+
 import ./clock { Offset }
 import ./grading { Assessment, Grade }
 import ./layout { Access }

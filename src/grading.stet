@@ -1,4 +1,6 @@
 // The rule that grades one connection, from its wait, its walk and the feeder's past delays.
+pub module
+
 import json { Json }
 import ./clock { Offset, Seconds }
 

@@ -1,4 +1,6 @@
 // How long it takes to walk between the platforms of one station.
+pub module
+
 part proofs/layout
 
 import graph

@@ -1,5 +1,7 @@
 // What a scheduler supplies, with everything referred to by name. Build a Plan in code or read one
 // from JSON, and pass it to `Timetable.new`, which checks that the names fit together.
+pub module
+
 import json { Json }
 import ./clock { Offset, Period, Seconds }
 import ./grading { Criteria }
@@ -65,4 +67,4 @@ pub Interval is FromText {
 }
 
 // A misspelled field is refused, since ignoring it could change a grade.
-pub fn from_json(source: [u8]) -> Plan { json.decode_strict<Plan>(source) }
+pub fn from_json(source: [u8]) -> Plan fails json.Error { json.decode_strict<Plan>(source) }

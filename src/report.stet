@@ -1,4 +1,6 @@
 // The library's answers as plain-text tables.
+pub module
+
 import unicode
 import ./clock
 import ./connections { Graded }

@@ -1,4 +1,6 @@
 // What's gained and lost by moving one train.
+pub module
+
 import ./clock { Offset }
 import ./connections { Graded }
 import ./grading { outranks }

@@ -1,5 +1,7 @@
 // Shifting every train by the same amount leaves all grades unchanged. This proves that for a
 // scheduler who writes the new times into the plan, which is how the command's users do it.
+pub module
+
 part proofs/rewriting
 
 import ./clock { Period }

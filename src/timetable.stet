@@ -1,4 +1,6 @@
 // A plan that has been checked, and arranged by station. `Timetable.new` makes one.
+pub module
+
 part building, meaning, proofs/timetable
 
 import ./clock { Offset, Period, Seconds }

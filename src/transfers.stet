@@ -1,4 +1,6 @@
 // Finds the trains that arriving passengers could catch, whether or not they were promised them.
+pub module
+
 import ./layout { Access }
 import ./timetable { Arrival, Departure, Station, StationId, Timetable }
 
