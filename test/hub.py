@@ -1,5 +1,6 @@
 #!/usr/bin/env python3
-# Checks that the built program, $PROGRAM, answers a small question about a busy station quickly.
+# Checks that each command of the built program, $PROGRAM, takes time in proportion to what it reads
+# and prints, even at a very busy station, where there are far more pairs of trains than that.
 # It compares processor times with each other, so the machine's speed doesn't matter.
 import json
 import os
@@ -7,10 +8,11 @@ import resource
 import subprocess
 
 PLATFORMS = 26
+ALLOWANCE = 20  # How many times as long a command may take for each byte as just reading a plan.
 
 
-# Each train calls once a day.
-def write_plan(trains):
+# The period is a day, and each of the first `promises` trains is promised the next one.
+def write_plan(trains, every, promises):
     platforms = [str(p) for p in range(PLATFORMS)]
     walkways = [{"from": p, "to": "hall", "seconds": 90, "step_free": True} for p in platforms]
     stops = [
@@ -34,8 +36,12 @@ def write_plan(trains):
             {"name": "Hub", "platforms": platforms, "places": ["hall"], "walkways": walkways}
         ],
         "trains": [
-            {"name": f"T{number}", "every": "1440", "stops": [stop]}
+            {"name": f"T{number}", "every": every, "stops": [stop]}
             for number, stop in enumerate(stops)
+        ],
+        "promises": [
+            {"station": "Hub", "from": f"T{number}", "to": f"T{number + 1}"}
+            for number in range(promises)
         ],
     }
     with open("plan.json", "w") as file:
@@ -47,21 +53,37 @@ def processor_seconds():
     return usage.ru_utime + usage.ru_stime
 
 
-# Returns a command's output, and the least time that it takes in three runs.
-def timed(*arguments):
+# Returns the lines that a command prints, and its least time in three runs for each byte that it
+# reads or prints.
+def timed(name, *arguments):
     times = []
     for _ in range(3):
         start = processor_seconds()
-        command = [os.environ["PROGRAM"], *arguments]
+        command = [os.environ["PROGRAM"], name, "plan.json", *arguments]
         output = subprocess.run(command, check=True, capture_output=True).stdout
         times.append(processor_seconds() - start)
-    return output, min(times)
+    return output.splitlines(), min(times) / (os.path.getsize("plan.json") + len(output))
 
 
-write_plan(trains=3000)
-_, reading = timed("grade", "plan.json")
-output, listing = timed("transfers", "plan.json", "Hub", "--from", "T1")
-if len(output.splitlines()) != 3000:
-    raise SystemExit("expected a heading, and a transfer to each other train")
-if listing > 20 * reading:
-    raise SystemExit(f"one train's transfers took {listing / reading:.0f} times as long as reading")
+def check(lines, *arguments):
+    printed, pace = timed(*arguments)
+    context = f"{trains} trains, every {every}: {' '.join(arguments)}"
+    if len(printed) != lines:
+        raise SystemExit(f"{context}: expected {lines} lines, but got {len(printed)}")
+    if pace > ALLOWANCE * reading_pace:
+        raise SystemExit(f"{context}: {pace / reading_pace:.0f} times as slow as reading")
+
+
+for trains, every in [(3000, "1440"), (1000, "120"), (100, "30")]:
+    runs = 1440 // int(every)
+    write_plan(trains, every, promises=0)
+    _, reading_pace = timed("grade")
+    check(1 + runs * (trains - 1), "transfers", "Hub", "--from", "T1")
+
+    # The whole station's list is only short enough to print if it has few trains.
+    if trains <= 100:
+        check(1 + runs * trains * (trains - 1), "transfers", "Hub")
+
+    write_plan(trains, every, promises=trains - 1)
+    check(4 + 2 * runs * (trains - 1), "grade")
+    check(1, "retime", "T1", "--by", "0")
