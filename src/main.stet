@@ -65,13 +65,8 @@ fn list_grades(timetable: Timetable) -> Text {
 fn list_transfers(timetable: Timetable, name: Str, filter: Filter) -> Text {
   station = timetable.find_station(name)
     else fail Failure { exit_code: bad_request, message: "there's no station \"{name}\"" }
-  var found = transfers.at_station(timetable, station)
-  if filter.from is some(train_name) {
-    feeder = train_named(timetable, train_name)
-    found.retain(transfer => transfer.from.train == feeder)
-  }
-
-  report.transfer_table(timetable, station, found)
+  feeder = filter.from.map(train => train_named(timetable, train))
+  report.transfer_table(timetable, station, transfers.at_station(timetable, station, feeder))
 }
 
 fn list_effects(timetable: Timetable, name: Str, seconds: Offset) -> Text {

@@ -2,7 +2,7 @@
 pub module
 
 import ./layout { Access }
-import ./timetable { Arrival, Departure, Station, StationId, Timetable }
+import ./timetable { Arrival, Departure, Station, StationId, Timetable, TrainId }
 
 // The wait runs from the arrival to the run that's caught, so it includes the walk.
 pub data Catch { walk: Size, wait: Size }
@@ -43,23 +43,24 @@ pub spec fn is_first_catch(
     }
 }
 
-// Pairs each of a period's arrivals, in order of time, with each other train that departs.
-pub fn at_station(timetable: Timetable, id: StationId) -> List<Transfer> {
+// Pairs each of a period's arrivals, in order of time, with each other train that departs. Given a
+// `feeder`, it only works out the transfers from that train.
+pub fn at_station(timetable: Timetable, id: StationId, feeder: TrainId? = none) -> List<Transfer> {
   spec here = timetable.stations[id]
+  spec wanted = here.arrivals.filter(from => feeder is none or feeder == from.train)
 
   // No pair is left out, and there are no more transfers than pairs.
-  claim every from in here.arrivals {
+  claim every from in wanted {
     every to in here.departures {
       to.train == from.train or any listed in result { listed.from == from and listed.to == to }
     }
   }
 
-  claim result.size
-    == here.arrivals.sum(from => here.departures.count(to => to.train != from.train))
+  claim result.size == wanted.sum(from => here.departures.count(to => to.train != from.train))
 
   // Each is from a real arrival to a real departure, and has the first run that can be reached.
   claim every listed in result {
-    here.arrivals.has(listed.from)
+    wanted.has(listed.from)
       and here.departures.has(listed.to)
       and listed.to.train != listed.from.train
   }
@@ -70,13 +71,18 @@ pub fn at_station(timetable: Timetable, id: StationId) -> List<Transfer> {
   }
 
   station = timetable.stations[id]
-  arrivals = station.arrivals.sorted_by(from => timetable.time_after(from, 0))
-  proof flat_map_size(arrivals, from => transfers_from(timetable, station, from))
+  arrivals = station.arrivals
+    .filter(from => feeder is none or feeder == from.train)
+    .sorted_by(from => timetable.time_after(from, 0))
+  proof flat_map_parts(arrivals, from => transfers_from(timetable, station, from))
   arrivals.flat_map(from => transfers_from(timetable, station, from))
 }
 
-proof fn flat_map_size<T: Exact, U: Exact>(items: [T], f: fn(T) -> List<U>) {
+proof fn flat_map_parts<T: Exact, U: Exact>(items: [T], f: fn(T) -> List<U>) {
   claim items.flat_map(f).size == items.sum(item => f(item).size)
+  claim every made in items.flat_map(f) {
+    any item in items { f(item).has(made) }
+  }
 }
 
 fn transfers_from(timetable: Timetable, station: Station, from: Arrival) -> List<Transfer> {
