@@ -73,6 +73,7 @@ proof fn search_is_settled(
 
   claim is_settled(row, walkways, start)
 
+  // These are the two halves of `is_settled`, in terms of edges.
   prove every e in 0..edges.size { is_no_shortcut(row, edges[e].0, edges[e].1, times[e]) }
   prove every n in 0..row.size {
     if row[n] is not none and n != start {
