@@ -12,6 +12,19 @@ SPEC.md is a short brief. These are the readings that the program takes, for the
 3. **Is slow worse than tight?** Yes, following the order in SPEC.md. So a connection that is both
    is graded slow, and a retiming that turns tight into slow is a loss.
 4. **Can recorded delays break a connection?** No. However bad they are, they only make it tight.
+   **With 3, this can recommend a harmful move.** Take a 2-minute walk, from a feeder that's always 5
+   minutes late. Cutting the wait from 11 minutes to 4 is listed as a *gain*, from slow to tight,
+   though the connection goes from always made to never made. And one that stays tight, while it
+   falls from 8/10 to 0/10, isn't listed at all. The alternative is a limit below which it's broken.
+5. **Does changing on the same platform take time?** No, and a plan can't say that it does. So a wait
+   of 0 seconds there is tight, or comfortable if `min_spare_seconds` is 0, and never too short. The
+   alternative is a least time to change, for each station.
+6. **Should times be written in hours?** They can't be. A plan with the period `"24:00"`, an arrival at
+   `"08:00"` and a departure at `"09:10"` is read as minutes and seconds, with no warning, so that
+   wait is 70 seconds. The alternative is a form with hours, such as `"8:00:00"`.
+7. **Can a connection be promised to a train that leaves the station twice in a run,** as a loop line
+   does? No, the plan is refused, so the line has to be written as two trains, which are retimed one
+   at a time. The alternative is a `departs` field that picks one.
 
 ## Rules that must always hold
 1. A connection shorter than its walking time is never accepted.
@@ -25,7 +38,7 @@ SPEC.md is a short brief. These are the readings that the program takes, for the
 
 ## Other rules
 - A passenger who reaches the platform in the second that the train leaves catches it.
-- Changing trains on the same platform takes no time. A walkway from a place to itself is refused.
+- A walkway from a place to itself is refused.
 - A walkway leads both ways unless it's `one_way`, and may take 0 seconds. A path may cross other
   platforms.
 - A time past the end of the period wraps round, so `"75"` is minute 15 of an hourly timetable.
@@ -42,5 +55,4 @@ SPEC.md is a short brief. These are the readings that the program takes, for the
 - `transfers` lists each departure of a train that leaves the station more than once in a run.
 - The first mistake in a plan stops the run, and nothing is graded. Unknown fields are mistakes, and
   names have to match exactly.
-- A promise is refused if both trains are the same, or if the onward train departs from that station
-  more than once in a run.
+- A promise is refused if both trains are the same.
