@@ -44,3 +44,29 @@ test "moving a train past its onward train breaks that connection" {
 test "a move that changes no grade lists nothing" {
   expect moving_the_ic(each(0, 30, 3600, -7200)) == Effects { gains: [], losses: [] }
 }
+
+// The IC arrives at minute 10, and the walk to the S3 takes 2:00 by either path.
+fn moving_the_s3(departs: Str, delay_seconds: [Offset], seconds: Offset) -> Effects {
+  trains = [
+    train("IC", "60", [plan.Stop { ..arriving("1", "10"), delay_seconds }]),
+    train("S3", "60", [departing("2", departs)]),
+  ]
+
+  var given = at_olten(trains, [promise("IC", "S3")])
+  given.stations[0].walkways[0].step_free = true
+  given.criteria.min_made_percent = 90
+  timetable = Timetable.new(given)
+  effects(timetable, timetable.find_train("S3") else panic("it's in the plan"), seconds)
+}
+
+test "cutting a long wait until the connection is never made is a loss" {
+  found = moving_the_s3("21", [300; 10], -420)
+  expect summary(found.gains) == []
+  expect summary(found.losses) == ["660 240 stairs slow broken", "660 240 step-free slow broken"]
+}
+
+test "taking a tight connection from mostly made to never made is a loss" {
+  found = moving_the_s3("15", [150, 150, 150, 150, 150, 150, 150, 150, 400, 400], -60)
+  expect summary(found.gains) == []
+  expect summary(found.losses) == ["300 240 stairs tight broken", "300 240 step-free tight broken"]
+}
