@@ -47,6 +47,14 @@ pub fn grade_one(timetable: Timetable, connection: Connection) -> Graded {
       or (walks.walk_time(from, to, access) is some(walk) and walk <= result.wait)
   }
 
+  // Nor is one that's too rarely made, counting the feeder's own delays against that path's walk.
+  claim every access: Access {
+    path = result.by(access)
+    path.samples == from.delays.size
+      and path.made == grading.survived(result.wait, walks.walk_time(from, to, access), from.delays)
+      and if path.is_too_rarely_made(timetable.criteria) { result.grade(access) == :broken }
+  }
+
   claim every access: Access {
     result.grade(access) == grading.deserved_grade(
       result.wait,

@@ -62,8 +62,11 @@ pub fn assess(wait: Size, walk: Size?, delays: [Offset], criteria: Criteria) -> 
   // A connection shorter than its walking time is never accepted.
   claim if result.grade() != :broken { walk is some(time) and time <= wait }
 
+  // Nor is one that's too rarely made, however good its times look.
+  claim if result.is_too_rarely_made(criteria) { result.grade() == :broken }
+
   claim result.walk == walk and result.samples == delays.size
-  claim result.made == if walk is some(time) { survived(wait, time, delays) } else { 0 }
+  claim result.made == survived(wait, walk, delays)
   claim result.grade() == deserved_grade(wait, walk, delays, criteria)
 
   samples = delays.size
@@ -93,12 +96,22 @@ pub spec fn deserved_grade(wait: Int, walk: Size?, delays: [Offset], criteria: C
   if not time <= wait <= criteria.broken_after_seconds { return :broken }
   if wait > criteria.slow_after_seconds { return :slow }
   has_margin = time + criteria.min_spare_seconds <= wait
-  is_reliable = 100 * survived(wait, time, delays) >= criteria.min_made_percent * delays.size
+  is_reliable = 100 * survived(wait, walk, delays) >= criteria.min_made_percent * delays.size
   if has_margin and is_reliable { :comfortable } else { :tight }
 }
 
-pub spec fn survived(wait: Int, walk: Int, delays: [Offset]) -> Int {
-  delays.count(delay => delay + walk <= wait)
+pub spec fn survived(wait: Int, walk: Size?, delays: [Offset]) -> Int {
+  time = walk else return 0
+  delays.count(delay => delay + time <= wait)
+}
+
+pub spec fn Assessment.is_too_rarely_made(self, criteria: Criteria) -> Bool {
+  100 * @made < breaking_percent(criteria) * @samples
+}
+
+// The share of its feeder's recorded delays below which a connection is broken.
+pub spec fn breaking_percent(criteria: Criteria) -> Int {
+  if criteria.min_made_percent < 50 { criteria.min_made_percent } else { 50 }
 }
 
 // Closing a shortcut can't make a connection look better.

@@ -21,6 +21,22 @@ pub fn effects(timetable: Timetable, moved: TrainId, seconds: Offset) -> Effects
     connections.grade_all(timetable.retimed(moved, seconds)),
   )
 
+  // A move that leaves a connection too rarely made is never a gain for it.
+  claim every gain in result.gains {
+    not gain.after.by(gain.access).is_too_rarely_made(timetable.criteria)
+  }
+
+  // It's always a loss, unless the connection was broken already.
+  claim every connection in timetable.connections {
+    before = connections.grade_one(timetable, connection)
+    after = connections.grade_one(timetable.retimed(moved, seconds), connection)
+    every access: Access {
+      if after.by(access).is_too_rarely_made(timetable.criteria) {
+        before.grade(access) == :broken or result.losses.has(Change { access, before, after })
+      }
+    }
+  }
+
   retimed = timetable.retimed(moved, seconds)
   compare(connections.grade_all(timetable), connections.grade_all(retimed))
 }
@@ -37,6 +53,8 @@ pub spec fn are_effects(listed: Effects, before: [Graded], after: [Graded]) -> B
 
 // The first `count` connections, for each path, whether or not their grades change.
 spec fn side_by_side(before: [Graded], after: [Graded], count: Int) -> [Change] {
+  claim every change in result { after.has(change.after) }
+
   if not 0 < count <= min(before.size, after.size) { return [] }
   i = count - 1
   side_by_side(before, after, i) + [
