@@ -11,11 +11,7 @@ SPEC.md is a short brief. These are the readings that the program takes, for the
    the time for which a train is held for a late feeder: trains are never held, and leave on time.
 3. **Is slow worse than tight?** Yes, following the order in SPEC.md. So a connection that is both
    is graded slow, and a retiming that turns tight into slow is a loss.
-4. **Can recorded delays break a connection?** No. However bad they are, they only make it tight.
-   **With 3, this can recommend a harmful move.** Take a 2-minute walk, from a feeder that's always 5
-   minutes late. Cutting the wait from 11 minutes to 4 is listed as a *gain*, from slow to tight,
-   though the connection goes from always made to never made. And one that stays tight, while it
-   falls from 8/10 to 0/10, isn't listed at all. The alternative is a limit below which it's broken.
+4. **Can recorded delays break a connection?** Yes, as the owner has decided. See rules 8 and 9.
 5. **Does changing on the same platform take time?** No, and a plan can't say that it does. So a wait
    of 0 seconds there is tight, or comfortable if `min_spare_seconds` is 0, and never too short. The
    alternative is a least time to change, for each station.
@@ -35,6 +31,10 @@ SPEC.md is a short brief. These are the readings that the program takes, for the
 5. A step-free path never includes steps.
 6. Every promised connection is graded, both by stairs and step-free.
 7. A retiming lists every grade that it makes better or worse, and nothing else.
+8. A connection that's made with less of its feeder's recorded delays than README.md's limit for a
+   broken one is always broken, on that path.
+9. A move that leaves a connection made less often than that is never listed as a gain for it, and
+   is always listed as a loss unless it was broken already.
 
 ## Other rules
 - A passenger who reaches the platform in the second that the train leaves catches it.

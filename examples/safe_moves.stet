@@ -19,4 +19,4 @@ pub fn safe_moves(plan_json: [u8], name: Str) -> List<Int> {
 
 const example: [u8] = embed "mittelland.json"
 
-expect safe_moves(example, "S8") == [-60, -30, 0, 30, 60, 90]
+expect safe_moves(example, "S8") == [-30, 0, 30, 60, 90]

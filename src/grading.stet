@@ -18,6 +18,9 @@ pub data Criteria {
 
 Criteria is Json
 
+// A connection that survives less than this share of the recorded delays is broken.
+fn Criteria.least_made_percent(self) -> Percent { min(50, @min_made_percent) }
+
 // From best to worst.
 pub type Grade = comfortable | tight | slow | broken
 
@@ -42,6 +45,7 @@ pub table Reason | grade: Grade | message: Str {
   no_path        | :broken      | "no path"
   too_short      | :broken      | "shorter than the walk"
   too_long       | :broken      | "wait over the limit"
+  rarely_made    | :broken      | "too rarely made"
   long_wait      | :slow        | "long wait"
   little_spare   | :tight       | "little time to spare"
   often_missed   | :tight       | "often missed"
@@ -77,6 +81,8 @@ pub fn assess(wait: Size, walk: Size?, delays: [Offset], criteria: Criteria) -> 
     :too_short
   } else if wait > criteria.broken_after_seconds {
     :too_long
+  } else if made * 100 < samples * criteria.least_made_percent() {
+    :rarely_made
   } else if wait > criteria.slow_after_seconds {
     :long_wait
   } else if spare < criteria.min_spare_seconds {
@@ -94,9 +100,11 @@ pub fn assess(wait: Size, walk: Size?, delays: [Offset], criteria: Criteria) -> 
 pub spec fn deserved_grade(wait: Int, walk: Size?, delays: [Offset], criteria: Criteria) -> Grade {
   time = walk else return :broken
   if not time <= wait <= criteria.broken_after_seconds { return :broken }
+  made = survived(wait, walk, delays)
+  if 100 * made < breaking_percent(criteria) * delays.size { return :broken }
   if wait > criteria.slow_after_seconds { return :slow }
   has_margin = time + criteria.min_spare_seconds <= wait
-  is_reliable = 100 * survived(wait, walk, delays) >= criteria.min_made_percent * delays.size
+  is_reliable = 100 * made >= criteria.min_made_percent * delays.size
   if has_margin and is_reliable { :comfortable } else { :tight }
 }
 

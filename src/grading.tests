@@ -27,7 +27,25 @@ test "a feeder that's always early doesn't excuse a connection shorter than the 
 }
 
 test "a connection that's both slow and tight is slow" {
-  expect reason_for(700, [900]) == :long_wait
+  expect reason_for(700, [0, 900]) == :long_wait
+}
+
+test "a connection that's made less than half the time is broken, even if it's slow or tight" {
+  expect reason_for(300, [0, 900]) == :often_missed
+  expect reason_for(each(180, 300, 700, 1200), [0, 1100, 1100]) == :rarely_made
+  expect reason_for(700, [900]) == :rarely_made
+}
+
+test "a connection that's broken by its times keeps that reason, however rarely it's made" {
+  expect reason_for(179, [1500]) == :too_short
+  expect reason_for(1201, [1500]) == :too_long
+  expect assess(300, none, [1500], criteria).reason == :no_path
+}
+
+test "a connection that meets a low min_made_percent isn't broken" {
+  lenient = Criteria { ..criteria, min_made_percent: 25 }
+  expect assess(300, 180, [0, 900, 900, 900], lenient).reason == :all_met
+  expect assess(300, 180, [0, 900, 900, 900, 900], lenient).reason == :rarely_made
 }
 
 test "a connection without a path is broken" {

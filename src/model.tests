@@ -259,6 +259,7 @@ fn World.grade(self, wait: Int, path: Int?, missed: Int, samples: Int) -> (Grade
   walk = path else return (:broken, "no path")
   if walk > wait { return (:broken, "shorter than the walk") }
   if wait > 2 * @slow_after + @slow_for { return (:broken, "wait over the limit") }
+  if missed * 100 > (100 - min(@min_made, 50)) * samples { return (:broken, "too rarely made") }
   if wait > 2 * @slow_after { return (:slow, "long wait") }
   if wait - walk < @min_spare { return (:tight, "little time to spare") }
   if missed * 100 > (100 - @min_made) * samples { return (:tight, "often missed") }
