@@ -31,8 +31,8 @@ SPEC.md is a short brief. These are the readings that the program takes, for the
 5. A step-free path never includes steps.
 6. Every promised connection is graded, both by stairs and step-free.
 7. A retiming lists every grade that it makes better or worse, and nothing else.
-8. A connection that's made with less of its feeder's recorded delays than README.md's limit for a
-   broken one is always broken, on that path.
+8. A connection that's made with less than `broken_below_percent` of its feeder's recorded delays is
+   always broken, on that path.
 9. A move that leaves a connection made less often than that is never listed as a gain for it, and
    is always listed as a loss unless it was broken already.
 
@@ -55,4 +55,5 @@ SPEC.md is a short brief. These are the readings that the program takes, for the
 - `transfers` lists each departure of a train that leaves the station more than once in a run.
 - The first mistake in a plan stops the run, and nothing is graded. Unknown fields are mistakes, and
   names have to match exactly.
+- A `broken_below_percent` of `null` counts as left out.
 - A promise is refused if both trains are the same.

@@ -42,6 +42,22 @@ test "the feeder's delays are counted against each path's spare time" {
   expect graded[0].step_free == Assessment { reason: :often_missed, walk: 300, made: 2, samples: 4 }
 }
 
+test "delays break each path separately, even where the walk takes 0 seconds" {
+  trains = [
+    train("IC", "60", [plan.Stop { ..arriving("1", "10"), delay_seconds: [0, 360, 361] }]),
+    train("S1", "60", [departing("2", "16")]),
+  ]
+
+  var given = at_olten(trains, [promise("IC", "S1")])
+  given.stations[0].walkways[0].seconds = 0
+  [graded] = grade_all(Timetable.new(given)) else panic("the feeder arrives once")
+  expect graded.stairs == Assessment { reason: :often_missed, walk: 0, made: 2, samples: 3 }
+  expect graded.step_free == Assessment { reason: :rarely_made, walk: 300, made: 1, samples: 3 }
+
+  given.criteria.broken_below_percent = 67
+  expect grade_all(Timetable.new(given))[0].stairs.reason == :rarely_made
+}
+
 test "every recorded delay counts, however early or late it is" {
   delay_seconds: List<Offset> = [-0xffff_ffff, -600, -21, -21, 0, 0, 0, 0xffff_ffff]
   graded = graded_between(

@@ -12,14 +12,22 @@ pub data Criteria {
   min_made_percent: Percent,      // If it survives fewer of the recorded delays, it's tight.
   slow_after_seconds: Seconds,    // With a longer wait, it's slow.
   broken_after_seconds: Seconds,  // With a longer wait, it's broken.
+
+  // If it survives fewer of the recorded delays, it's broken. `least_made_percent` has the default.
+  broken_below_percent: Percent? = none,
 }
   where slow_after_seconds <= broken_after_seconds,
-    "slow_after_seconds can't be above broken_after_seconds"
+    "slow_after_seconds can't be above broken_after_seconds",
+    (broken_below_percent else 0) <= min_made_percent,
+    "broken_below_percent can't be above min_made_percent"
 
 Criteria is Json
 
-// A connection that survives less than this share of the recorded delays is broken.
-fn Criteria.least_made_percent(self) -> Percent { min(50, @min_made_percent) }
+// The default gives way to `min_made_percent`, so that it never breaks a connection that meets
+// that.
+fn Criteria.least_made_percent(self) -> Percent {
+  @broken_below_percent else min(50, @min_made_percent)
+}
 
 // From best to worst.
 pub type Grade = comfortable | tight | slow | broken
@@ -119,7 +127,27 @@ pub spec fn Assessment.is_too_rarely_made(self, criteria: Criteria) -> Bool {
 
 // The share of its feeder's recorded delays below which a connection is broken.
 pub spec fn breaking_percent(criteria: Criteria) -> Int {
+  if criteria.broken_below_percent is some(given) { return given }
   if criteria.min_made_percent < 50 { criteria.min_made_percent } else { 50 }
+}
+
+// The limit on how rarely a connection is made changes nothing for one that meets it, and no reason
+// for one that's broken without it.
+pub proof fn limit_changes_nothing_else(
+  wait: Size,
+  walk: Size?,
+  delays: [Offset],
+  criteria: Criteria,
+) {
+  spec limited = assess(wait, walk, delays, criteria)
+  spec unlimited = assess(wait, walk, delays, Criteria { ..criteria, broken_below_percent: 0 })
+
+  claim unlimited.reason != :rarely_made
+  claim if limited.is_too_rarely_made(criteria) and unlimited.grade() != :broken {
+    limited == Assessment { ..unlimited, reason: :rarely_made }
+  } else {
+    limited == unlimited
+  }
 }
 
 // Closing a shortcut can't make a connection look better.

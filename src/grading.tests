@@ -48,6 +48,23 @@ test "a connection that meets a low min_made_percent isn't broken" {
   expect assess(300, 180, [0, 900, 900, 900, 900], lenient).reason == :rarely_made
 }
 
+fn reason_below(broken_below_percent: Percent, delays: [Offset]) -> Reason {
+  assess(300, 180, delays, Criteria { ..criteria, broken_below_percent }).reason
+}
+
+test "broken_below_percent is met exactly, with no rounding" {
+  expect reason_below(66, [0, 0, 900]) == :often_missed
+  expect reason_below(67, [0, 0, 900]) == :rarely_made
+  expect reason_below(75, [0, 0, 0, 900]) == :all_met
+  expect reason_below(25, [0, 900, 900, 900]) == :often_missed
+  expect reason_below(26, [0, 900, 900, 900]) == :rarely_made
+}
+
+test "a limit of 0 breaks nothing, and no limit breaks a feeder without recorded delays" {
+  expect reason_below(0, [900]) == :often_missed
+  expect reason_below(each(0, 50, 75), []) == :all_met
+}
+
 test "a connection without a path is broken" {
   expect assess(300, none, [0], criteria)
     == Assessment { reason: :no_path, walk: none, made: 0, samples: 1 }

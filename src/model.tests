@@ -65,7 +65,8 @@ pub data World {
   min_made: grading.Percent,
   slow_after: Few,
   slow_for: Few,
-}
+  broken_below: grading.Percent?,
+} where (broken_below else 0) <= min_made
 
 // ## The plan
 fn World.seconds(self, ticks: Int) -> Int { ticks * @scale.tick }
@@ -82,6 +83,7 @@ fn World.plan(self, promises: [Promise]) -> Plan {
       min_made_percent: @min_made,
       slow_after_seconds: @seconds(2 * @slow_after),
       broken_after_seconds: @seconds(2 * @slow_after + @slow_for),
+      broken_below_percent: @broken_below,
     },
     stations: [@station(0), @station(1)],
     trains: List.filled_by(3, number => plan.Train {
@@ -259,7 +261,8 @@ fn World.grade(self, wait: Int, path: Int?, missed: Int, samples: Int) -> (Grade
   walk = path else return (:broken, "no path")
   if walk > wait { return (:broken, "shorter than the walk") }
   if wait > 2 * @slow_after + @slow_for { return (:broken, "wait over the limit") }
-  if missed * 100 > (100 - min(@min_made, 50)) * samples { return (:broken, "too rarely made") }
+  least_made = @broken_below else min(@min_made, 50)
+  if missed * 100 > (100 - least_made) * samples { return (:broken, "too rarely made") }
   if wait > 2 * @slow_after { return (:slow, "long wait") }
   if wait - walk < @min_spare { return (:tight, "little time to spare") }
   if missed * 100 > (100 - @min_made) * samples { return (:tight, "often missed") }

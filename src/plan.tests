@@ -38,3 +38,20 @@ test "criteria that contradict each other are refused" {
     with_train(`"every": "30", "stops": []`).replace("1200", "599")
   ) fails json.Error { path: "criteria", .. }
 }
+
+// The plan's min_made_percent is 90.
+fn breaking_below(percent: Str) -> Plan {
+  source = with_train(`"every": "30", "stops": []`)
+  from_json(source.replace("1200", `1200, "broken_below_percent": ` + percent))
+}
+
+test "broken_below_percent is a whole number, up to min_made_percent" {
+  percent = each(0, 89, 90)
+  expect breaking_below("{percent}").criteria.broken_below_percent == percent
+  expect breaking_below("null").criteria.broken_below_percent is none
+  expect breaking_below(each("91", "100")) fails json.Error { path: "criteria", .. }
+  expect breaking_below(each("-1", "101", "49.5", `"50"`)) fails json.Error {
+    path: "criteria.broken_below_percent",
+    ..,
+  }
+}
