@@ -53,15 +53,15 @@ test "transfers lists what each arrival could catch" with scenarios {
 
 test "retime lists the losses and then the gains" with scenarios {
   expected = """
-    effect  station   from  arrived  to   path       wait         grade                why
-    loss    Zofingen  S8      09:00  S28  stairs     4:00 > 2:00  comfortable > tight  little time to spare
-    loss    Zofingen  S8      09:00  S28  step-free  4:00 > 2:00  comfortable > tight  little time to spare
-    loss    Zofingen  S8      39:00  S28  stairs     4:00 > 2:00  comfortable > tight  little time to spare
-    loss    Zofingen  S8      39:00  S28  step-free  4:00 > 2:00  comfortable > tight  little time to spare
-    gain    Olten     IC5     28:00  S8   stairs     3:00 > 5:00  tight > comfortable
-    gain    Olten     IC5     28:00  S8   step-free  3:00 > 5:00  broken > tight       often missed
-    gain    Olten     IC5     58:00  S8   stairs     3:00 > 5:00  tight > comfortable
-    gain    Olten     IC5     58:00  S8   step-free  3:00 > 5:00  broken > tight       often missed
+    effect  station   from  arrived  to   path       wait         made          grade                why
+    loss    Zofingen  S8      09:00  S28  stairs     4:00 > 2:00  4/4 > 4/4     comfortable > tight  little time to spare
+    loss    Zofingen  S8      09:00  S28  step-free  4:00 > 2:00  4/4 > 4/4     comfortable > tight  little time to spare
+    loss    Zofingen  S8      39:00  S28  stairs     4:00 > 2:00  4/4 > 4/4     comfortable > tight  little time to spare
+    loss    Zofingen  S8      39:00  S28  step-free  4:00 > 2:00  4/4 > 4/4     comfortable > tight  little time to spare
+    gain    Olten     IC5     28:00  S8   stairs     3:00 > 5:00  8/10 > 10/10  tight > comfortable
+    gain    Olten     IC5     28:00  S8   step-free  3:00 > 5:00  0/10 > 8/10   broken > tight       often missed
+    gain    Olten     IC5     58:00  S8   stairs     3:00 > 5:00  8/10 > 10/10  tight > comfortable
+    gain    Olten     IC5     58:00  S8   step-free  3:00 > 5:00  0/10 > 8/10   broken > tight       often missed
 
     4 losses, 4 gains
 
@@ -119,7 +119,7 @@ test "every row that retime prints matches the model" (
   totals = "{losses.size.with_noun("loss", "losses")}, {gains.size.with_noun("gain", "gains")}"
   var expected: List<Text> = [totals]
   if losses.size + gains.size > 0 {
-    expected = ["effect station from arrived to path wait grade why"]
+    expected = ["effect station from arrived to path wait made grade why"]
       + single_spaced(losses + gains)
       + ["", totals]
   }

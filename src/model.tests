@@ -344,7 +344,9 @@ pub fn World.printed_effects(self, train: Which, ticks: Move) -> (List<Text>, Li
       was = before[access][i]
       now = after[access][i]
       waits = "{duration(was.wait)} > {duration(now.wait)}"
-      change = "{@heading(was.label)} {path} {waits} {was.grade} > {now.grade} {now.why}"
+      counts = "{was.made}/{was.samples} > {now.made}/{now.samples}"
+      made: Text = if was.samples == 0 { "no data" } else { counts }
+      change = "{@heading(was.label)} {path} {waits} {made} {was.grade} > {now.grade} {now.why}"
       if Int(now.grade) > Int(was.grade) { losses.push("loss {change}") }
       if Int(now.grade) < Int(was.grade) { gains.push("gain {change}") }
     }

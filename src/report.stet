@@ -80,11 +80,17 @@ fn assessment_cells(access: Access, assessment: Assessment) -> List<Text> {
   cells: List<Text> = [
     access.label,
     if assessment.walk is some(walk) { clock.show(walk) } else { "-" },
-    if assessment.samples > 0 { "{assessment.made}/{assessment.samples}" } else { "no data" },
+    made_cell([assessment]),
     assessment.grade().name,
   ]
 
   cells + reason_cells(assessment.reason)
+}
+
+// Shows one count, as in "8/10", or those before and after a move, which share their samples.
+fn made_cell(assessments: [Assessment]) -> Text {
+  if assessments.all(each => each.samples == 0) { return "no data" }
+  assessments.map(each => "{each.made}/{each.samples}").join(" > ")
 }
 
 fn grade_counts(grades: [Graded], access: Access) -> Text {
@@ -103,7 +109,7 @@ pub fn effects_table(timetable: Timetable, effects: Effects) -> Text {
   if effects.losses.is_empty() and effects.gains.is_empty() { return totals }
 
   var rows: List<List<Text>> = [
-    ["effect", "station", "from", "arrived", "to", "path", "wait", "grade", "why"],
+    ["effect", "station", "from", "arrived", "to", "path", "wait", "made", "grade", "why"],
   ]
 
   for change in effects.losses { rows.push(change_cells(timetable, "loss", change)) }
@@ -117,6 +123,7 @@ fn change_cells(timetable: Timetable, effect: Str, change: Change) -> List<Text>
   cells += connection_cells(timetable, before.connection)
   cells.push(access.label)
   cells.push("{clock.show(before.wait)} > {clock.show(after.wait)}")
+  cells.push(made_cell([before.by(access), after.by(access)]))
   cells.push("{before.grade(access).name} > {after.grade(access).name}")
   cells + reason_cells(after.by(access).reason)
 }
