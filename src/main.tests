@@ -1,6 +1,9 @@
 // These tests run the real main on a simulated machine.
+import json
 import server/scenarios { CommandResult, run_command, start_command, write_file }
+import ./grading { Criteria }
 import ./model { World }
+import ./samples { time }
 
 const example: Str = embed "../examples/mittelland.json"
 
@@ -170,5 +173,181 @@ test "a reader that goes away ends the tool with 141" with scenarios {
     process = start_command("transfers plan.json Olten")
     process.close_output()
     expect process.wait_for_exit(1m) == 141
+  })
+}
+
+// ## Connections that are too rarely made
+// Each feeder is given as its arrival and its delays, and is promised the S3, a 2:00 walk away.
+fn at_aarau(feeders: [(Str, List<Offset>)], departs: Str) -> plan.Plan {
+  var given = plan.Plan {
+    criteria: Criteria { ..samples.criteria, min_made_percent: 90 },
+    stations: [
+      plan.Station {
+        name: "Aarau",
+        platforms: ["1", "2"],
+        walkways: [plan.Walkway { from: "1", to: "2", seconds: 120, step_free: true }],
+      },
+    ],
+    trains: [],
+  }
+
+  for i, (arrives, delay_seconds) in feeders {
+    name = "IC{i + 1}"
+    stop = plan.Stop { station: "Aarau", platform: "1", arrives: time(arrives), delay_seconds }
+    given.trains.push(samples.train(name, "60", [stop]))
+    given.promises.push(plan.Promise { station: "Aarau", from: name, to: "S3" })
+  }
+
+  onward = plan.Stop { station: "Aarau", platform: "2", departs: time(departs) }
+  given.trains.push(samples.train("S3", "60", [onward]))
+  given
+}
+
+// Runs a command on the plan, which it finds in aarau.json.
+fn expect_table(given: plan.Plan, arguments: Str, expected: Str) {
+  with_tool(() => {
+    write_file("aarau.json", json.encode(given))
+    expect run_command(arguments) == CommandResult { stdout: expected }
+  })
+}
+
+test "retime lists a slow connection that's no longer made as a loss" with scenarios {
+  given = at_aarau([("10", List.filled(10, 300))], "21")
+  expected = """
+    effect  station  from  arrived  to  path       wait          made          grade          why
+    loss    Aarau    IC1     10:00  S3  stairs     11:00 > 4:00  10/10 > 0/10  slow > broken  too rarely made
+    loss    Aarau    IC1     10:00  S3  step-free  11:00 > 4:00  10/10 > 0/10  slow > broken  too rarely made
+
+    2 losses, 0 gains
+
+    """
+  expect_table(given, "retime aarau.json S3 --by -7", expected)
+}
+
+test "retime lists a tight connection that's no longer made as a loss" with scenarios {
+  given = at_aarau([("10", [150, 150, 150, 150, 150, 150, 150, 150, 400, 400])], "15")
+  expected = """
+    effect  station  from  arrived  to  path       wait         made         grade           why
+    loss    Aarau    IC1     10:00  S3  stairs     5:00 > 4:00  8/10 > 0/10  tight > broken  too rarely made
+    loss    Aarau    IC1     10:00  S3  step-free  5:00 > 4:00  8/10 > 0/10  tight > broken  too rarely made
+
+    2 losses, 0 gains
+
+    """
+  expect_table(given, "retime aarau.json S3 --by -1", expected)
+}
+
+test "retime lists a rescued connection as a gain, and says where there's no data" with scenarios {
+  given = at_aarau([("55", [200, 200, 200, 0]), ("51", [])], "59")
+  expected = """
+    effect  station  from  arrived  to  path       wait          made       grade                 why
+    loss    Aarau    IC2     51:00  S3  stairs     8:00 > 11:00  no data    comfortable > slow    long wait
+    loss    Aarau    IC2     51:00  S3  step-free  8:00 > 11:00  no data    comfortable > slow    long wait
+    gain    Aarau    IC1     55:00  S3  stairs     4:00 > 7:00   1/4 > 4/4  broken > comfortable
+    gain    Aarau    IC1     55:00  S3  step-free  4:00 > 7:00   1/4 > 4/4  broken > comfortable
+
+    2 losses, 2 gains
+
+    """
+  expect_table(given, "retime aarau.json S3 --by 3", expected)
+}
+
+test "with a limit of 0, retime ranks the grades however rarely a connection is made"
+    with scenarios {
+  var given = at_aarau([("10", List.filled(10, 300))], "21")
+  given.criteria.broken_below_percent = 0
+  expected = """
+    effect  station  from  arrived  to  path       wait          made          grade         why
+    gain    Aarau    IC1     10:00  S3  stairs     11:00 > 4:00  10/10 > 0/10  slow > tight  often missed
+    gain    Aarau    IC1     10:00  S3  step-free  11:00 > 4:00  10/10 > 0/10  slow > tight  often missed
+
+    0 losses, 2 gains
+
+    """
+  expect_table(given, "retime aarau.json S3 --by -7", expected)
+}
+
+test "grade judges each path's count after the other reasons to be broken" with scenarios {
+  var given = at_aarau(
+    [
+      ("57", [0, 0, 0, 0, 180, 181, 200, 200, 200, 200]),
+      ("50", [700, 700, 0]),
+      ("40", [1500]),
+      ("01", [0, 0]),
+      ("57", []),
+    ],
+    "02",
+  )
+  given.stations[0].walkways = [
+    plan.Walkway { from: "1", to: "2", seconds: 120, step_free: false },
+    plan.Walkway { from: "1", to: "2", seconds: 150, step_free: true },
+  ]
+
+  expected = """
+    station  from  arrives  to  departs   wait  path       walk     made  grade        why
+    Aarau    IC1     57:00  S3    02:00   5:00  stairs     2:00     5/10  tight        often missed
+    Aarau    IC1     57:00  S3    02:00   5:00  step-free  2:30     4/10  broken       too rarely made
+    Aarau    IC2     50:00  S3    02:00  12:00  stairs     2:00      1/3  broken       too rarely made
+    Aarau    IC2     50:00  S3    02:00  12:00  step-free  2:30      1/3  broken       too rarely made
+    Aarau    IC3     40:00  S3    02:00  22:00  stairs     2:00      0/1  broken       wait over the limit
+    Aarau    IC3     40:00  S3    02:00  22:00  step-free  2:30      0/1  broken       wait over the limit
+    Aarau    IC4     01:00  S3    02:00   1:00  stairs     2:00      0/2  broken       shorter than the walk
+    Aarau    IC4     01:00  S3    02:00   1:00  step-free  2:30      0/2  broken       shorter than the walk
+    Aarau    IC5     57:00  S3    02:00   5:00  stairs     2:00  no data  comfortable
+    Aarau    IC5     57:00  S3    02:00   5:00  step-free  2:30  no data  comfortable
+
+    stairs: 1 comfortable, 1 tight, 0 slow, 3 broken
+    step-free: 1 comfortable, 0 tight, 0 slow, 4 broken
+
+    """
+  expect_table(given, "grade aarau.json", expected)
+}
+
+test "grade doesn't round a count up to broken_below_percent" with scenarios {
+  var given = at_aarau([("10", [0, 0, 400]), ("10", [0, 0, 0, 400])], "15")
+  given.criteria.broken_below_percent = 67
+  expected = """
+    station  from  arrives  to  departs  wait  path       walk  made  grade   why
+    Aarau    IC1     10:00  S3    15:00  5:00  stairs     2:00   2/3  broken  too rarely made
+    Aarau    IC1     10:00  S3    15:00  5:00  step-free  2:00   2/3  broken  too rarely made
+    Aarau    IC2     10:00  S3    15:00  5:00  stairs     2:00   3/4  tight   often missed
+    Aarau    IC2     10:00  S3    15:00  5:00  step-free  2:00   3/4  tight   often missed
+
+    stairs: 0 comfortable, 1 tight, 0 slow, 1 broken
+    step-free: 0 comfortable, 1 tight, 0 slow, 1 broken
+
+    """
+  expect_table(given, "grade aarau.json", expected)
+}
+
+test "without broken_below_percent, grade uses min_made_percent if that's below 50" with scenarios {
+  var given = at_aarau(
+    [
+      ("10", [0, 0, 0, 400, 400, 400, 400, 400, 400, 400]),
+      ("10", [0, 0, 400, 400, 400, 400, 400, 400, 400, 400]),
+    ],
+    "15",
+  )
+  given.criteria.min_made_percent = 30
+  expected = """
+    station  from  arrives  to  departs  wait  path       walk  made  grade        why
+    Aarau    IC1     10:00  S3    15:00  5:00  stairs     2:00  3/10  comfortable
+    Aarau    IC1     10:00  S3    15:00  5:00  step-free  2:00  3/10  comfortable
+    Aarau    IC2     10:00  S3    15:00  5:00  stairs     2:00  2/10  broken       too rarely made
+    Aarau    IC2     10:00  S3    15:00  5:00  step-free  2:00  2/10  broken       too rarely made
+
+    stairs: 1 comfortable, 0 tight, 0 slow, 1 broken
+    step-free: 1 comfortable, 0 tight, 0 slow, 1 broken
+
+    """
+  expect_table(given, "grade aarau.json", expected)
+}
+
+test "a broken_below_percent above min_made_percent is a mistake in the plan" with scenarios {
+  source = json.encode(at_aarau([("10", [0])], "15"))
+  with_tool(() => {
+    write_file("a.json", source.replace("1200", `1200,"broken_below_percent":91`))
+    expect run_command("grade a.json")
+      == refusal(1, `a.json: "criteria": broken_below_percent can't be above min_made_percent`)
   })
 }
