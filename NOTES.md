@@ -1,26 +1,7 @@
 # Notes
 
 ## Open questions
-SPEC.md is a short brief. These are the readings that the program takes, for the owner to confirm.
-
-1. **Which departure is promised?** The onward train's first departure at or after the arrival. If
-   the walk is too long for it, the connection is broken, however soon the next one leaves. That is
-   the safe reading for half-hourly and hourly trains, and it's harsh on a line that runs every few
-   minutes.
-2. **What is a waiting limit?** A limit on the passenger's wait, from arrival to departure. It isn't
-   the time for which a train is held for a late feeder: trains are never held, and leave on time.
-3. **Is slow worse than tight?** Yes, following the order in SPEC.md. So a connection that is both
-   is graded slow, and a retiming that turns tight into slow is a loss.
-4. **Can recorded delays break a connection?** Yes, as the owner has decided. See rules 8 and 9.
-5. **Does changing on the same platform take time?** No, and a plan can't say that it does. So a wait
-   of 0 seconds there is tight, or comfortable if `min_spare_seconds` is 0, and never too short. The
-   alternative is a least time to change, for each station.
-6. **Should times be written in hours?** They can't be. A plan with the period `"24:00"`, an arrival at
-   `"08:00"` and a departure at `"09:10"` is read as minutes and seconds, with no warning, so that
-   wait is 70 seconds. The alternative is a form with hours, such as `"8:00:00"`.
-7. **Can a connection be promised to a train that leaves the station twice in a run,** as a loop line
-   does? No, the plan is refused, so the line has to be written as two trains, which are retimed one
-   at a time. The alternative is a `departs` field that picks one.
+There are none.
 
 ## Rules that must always hold
 1. A connection shorter than its walking time is never accepted.
@@ -35,8 +16,18 @@ SPEC.md is a short brief. These are the readings that the program takes, for the
    always broken, on that path.
 9. A move that leaves a connection made less often than that is never listed as a gain for it, and
    is always listed as a loss unless it was broken already.
+10. That limit changes the grade and the reason of no other connection.
 
 ## Other rules
+- The promised run is the onward train's first departure at or after the arrival. If the walk is too
+  long for it, the connection is broken, however soon the next one leaves.
+- The waiting limits are on the passenger's wait, from arrival to departure. Trains are never held
+  for a late feeder.
+- Slow is worse than tight. So a connection that is both is graded slow, and a retiming that turns
+  tight into slow is a loss.
+- Changing on one platform takes no time. `min_spare_seconds` is the margin there.
+- Times are minutes and seconds, never hours. The wait from `"08:00"` to `"09:10"` is 70 seconds.
+- A promise to a train that leaves the station twice in a run, as a loop line does, is refused.
 - A passenger who reaches the platform in the second that the train leaves catches it.
 - A walkway from a place to itself is refused.
 - A walkway leads both ways unless it's `one_way`, and may take 0 seconds. A path may cross other
