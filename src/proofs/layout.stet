@@ -75,6 +75,8 @@ proof fn search_is_settled(
 
   // These are the two halves of `is_settled`, in terms of edges.
   prove every e in 0..edges.size { is_no_shortcut(row, edges[e].0, edges[e].1, times[e]) }
+
+  // The second half: each place that's reached, apart from the start, has an edge that leads there.
   prove every n in 0..row.size {
     if row[n] is not none and n != start {
       any e in 0..edges.size {
