@@ -13,16 +13,20 @@ There are none.
 6. Every promised connection is graded, both by stairs and step-free.
 7. A retiming lists every grade that it makes better or worse, and nothing else.
 8. A connection that's made with less than `broken_below_percent` of its feeder's recorded delays is
-   always broken, on that path.
+   always broken, on that path. A delay that its hold covers counts as made.
 9. A move that leaves a connection made less often than that is never listed as a gain for it, and
    is always listed as a loss unless it was broken already.
 10. That limit changes the grade and the reason of no other connection.
+11. A hold never makes a grade worse in `grade`, and never makes a connection that's shorter than its
+    walk acceptable.
+12. A hold of `needs` meets `min_made_percent`, and no shorter one does.
+13. Every grade that the worst case makes worse is listed as at risk, and no other is.
 
 ## Other rules
 - The promised run is the onward train's first departure at or after the arrival. If the walk is too
   long for it, the connection is broken, however soon the next one leaves.
-- The waiting limits are on the passenger's wait, from arrival to departure. Trains are never held
-  for a late feeder.
+- The waiting limits are on the passenger's wait, from arrival to departure, as the timetable gives
+  it. A hold adds nothing to the wait or to the spare time.
 - Slow is worse than tight. So a connection that is both is graded slow, and a retiming that turns
   tight into slow is a loss.
 - Changing on one platform takes no time. `min_spare_seconds` is the margin there.
@@ -48,3 +52,9 @@ There are none.
   names have to match exactly.
 - A `broken_below_percent` of `null` counts as left out.
 - A promise is refused if both trains are the same.
+- If a train calls twice at a station, each call has its own lateness in the worst case, and a hold
+  there is at the call that departs.
+- `recovery_seconds` counts at a stop that has no arrival too. At a train's first stop it's allowed,
+  and does nothing.
+- A connection that its hold saves can also be at risk from another hold. It's then in both of the
+  tables of `holds`, and in both counts.
