@@ -19,6 +19,7 @@ pub type Fault =
   | no_arrival_at(Seconds)
   | no_departure
   | several_departures
+  | hold_too_long(Period)
 
 Mistake is Shown {
   fn text(self) -> Text { "{@context}: {@fault.message()}" }
@@ -40,6 +41,8 @@ fn Fault.message(self) -> Text {
     :no_arrival_at(time) => "the feeder doesn't arrive there at {clock.show(time)}"
     :no_departure => "the onward train doesn't depart from there"
     :several_departures => "the onward train departs from there more than once in a run"
+    :hold_too_long(interval) =>
+      "hold_seconds has to be less than the onward train's interval, {interval} seconds"
   }
 }
 
@@ -250,16 +253,21 @@ fn Timetable.add_promise(
   if departures.size > 1 { fail Fault.several_departures }
   to = departures.first() else fail Fault.no_departure
 
+  hold = promise.hold_seconds
+  interval = @trains[to.train].interval
+  if hold >= interval { fail Fault.hold_too_long(interval) }
+
   station = StationId.at(@stations, position)
   prove @stations.find_where(each => each.name == promise.station) == position
   prove @trains.find_where(train => train.name == promise.from) == feeder
   prove @trains.find_where(train => train.name == promise.to) == onward
   prove covered is some(added)
-    and added.links == arrivals.map(from => Link { station: position, from, to })
+    and added.links == arrivals.map(from => Link { station: position, from, to, hold })
   for i, from in arrivals {
     invariant @links()
-      == (old self).links() + arrivals[..i].map(each => Link { station: position, from: each, to })
+      == (old self).links()
+        + arrivals[..i].map(each => Link { station: position, from: each, to, hold })
 
-    @connections.push(Connection { station, from, to })
+    @connections.push(Connection { station, from, to, hold })
   }
 }

@@ -1,7 +1,7 @@
 // Grades the connections that a timetable promises.
 pub module
 
-import ./clock { Offset }
+import ./clock { Offset, Seconds }
 import ./grading { Assessment, Grade }
 import ./layout { Access }
 import ./timetable { Connection, Timetable }
@@ -50,8 +50,9 @@ pub fn grade_one(timetable: Timetable, connection: Connection) -> Graded {
   // Nor is one that's too rarely made, counting the feeder's own delays against that path's walk.
   claim every access: Access {
     path = result.by(access)
+    walk = walks.walk_time(from, to, access)
     path.samples == from.delays.size
-      and path.made == grading.survived(result.wait, walks.walk_time(from, to, access), from.delays)
+      and path.made == grading.survived(result.wait, walk, from.delays, connection.hold)
       and if path.is_too_rarely_made(timetable.criteria) { result.grade(access) == :broken }
   }
 
@@ -61,6 +62,7 @@ pub fn grade_one(timetable: Timetable, connection: Connection) -> Graded {
       walks.walk_time(from, to, access),
       from.delays,
       timetable.criteria,
+      connection.hold,
     )
   }
 
@@ -75,7 +77,23 @@ pub fn grade_one(timetable: Timetable, connection: Connection) -> Graded {
 
 fn assess(timetable: Timetable, connection: Connection, wait: Size, access: Access) -> Assessment {
   walk = timetable.stations[connection.station].walk_time(connection.from, connection.to, access)
-  grading.assess(wait, walk, connection.from.delays, timetable.criteria)
+  grading.assess(wait, walk, connection.from.delays, timetable.criteria, connection.hold)
+}
+
+// Holding a train, or holding it for longer, never makes a grade worse.
+pub proof fn longer_hold_is_no_worse(
+  timetable: Timetable,
+  connection: Connection,
+  shorter: Seconds,
+) {
+  require shorter <= connection.hold
+
+  claim if grade_one(timetable, Connection { ..connection, hold: shorter }) returns before
+      and grade_one(timetable, connection) returns after {
+    after.wait == before.wait and every access: Access {
+      not grading.outranks(before.grade(access), after.grade(access))
+    }
+  }
 }
 
 // Shifting every train by the same amount leaves all grades unchanged, and all waits too.

@@ -69,22 +69,32 @@ pub data Assessment {
 
 pub fn Assessment.grade(self) -> Grade { @reason.grade }
 
-// `wait` runs from the arrival to the departure, so it includes the walk.
-pub fn assess(wait: Size, walk: Size?, delays: [Offset], criteria: Criteria) -> Assessment {
-  // A connection shorter than its walking time is never accepted.
+// `wait` runs from the arrival to the departure, so it includes the walk. `hold` is how much
+// longer the onward train stays for a late feeder.
+pub fn assess(
+  wait: Size,
+  walk: Size?,
+  delays: [Offset],
+  criteria: Criteria,
+  hold: Seconds = 0,
+) -> Assessment {
+  // A connection shorter than its walking time is never accepted, however long the hold.
   claim if result.grade() != :broken { walk is some(time) and time <= wait }
 
   // Nor is one that's too rarely made, however good its times look.
   claim if result.is_too_rarely_made(criteria) { result.grade() == :broken }
 
   claim result.walk == walk and result.samples == delays.size
-  claim result.made == survived(wait, walk, delays)
-  claim result.grade() == deserved_grade(wait, walk, delays, criteria)
+  claim result.made == survived(wait, walk, delays, hold)
+  claim result.grade() == deserved_grade(wait, walk, delays, criteria, hold)
 
   samples = delays.size
   walk_time = walk else return Assessment { reason: :no_path, walk, made: 0, samples }
   spare = wait - walk_time
-  made = delays.count(delay => delay <= spare)
+
+  // A hold never stands in for the walk.
+  longest_delay = if spare < 0 { spare } else { spare + hold }
+  made = delays.count(delay => delay <= longest_delay)
   reason: Reason = if spare < 0 {
     :too_short
   } else if wait > criteria.broken_after_seconds {
@@ -105,10 +115,16 @@ pub fn assess(wait: Size, walk: Size?, delays: [Offset], criteria: Criteria) -> 
 }
 
 // The grades as README.md defines them.
-pub spec fn deserved_grade(wait: Int, walk: Size?, delays: [Offset], criteria: Criteria) -> Grade {
+pub spec fn deserved_grade(
+  wait: Int,
+  walk: Size?,
+  delays: [Offset],
+  criteria: Criteria,
+  hold: Int,
+) -> Grade {
   time = walk else return :broken
   if not time <= wait <= criteria.broken_after_seconds { return :broken }
-  made = survived(wait, walk, delays)
+  made = survived(wait, walk, delays, hold)
   if 100 * made < breaking_percent(criteria) * delays.size { return :broken }
   if wait > criteria.slow_after_seconds { return :slow }
   has_margin = time + criteria.min_spare_seconds <= wait
@@ -116,9 +132,9 @@ pub spec fn deserved_grade(wait: Int, walk: Size?, delays: [Offset], criteria: C
   if has_margin and is_reliable { :comfortable } else { :tight }
 }
 
-pub spec fn survived(wait: Int, walk: Size?, delays: [Offset]) -> Int {
+pub spec fn survived(wait: Int, walk: Size?, delays: [Offset], hold: Int) -> Int {
   time = walk else return 0
-  delays.count(delay => delay + time <= wait)
+  delays.count(delay => delay + time <= wait or (time <= wait and delay + time <= wait + hold))
 }
 
 pub spec fn Assessment.is_too_rarely_made(self, criteria: Criteria) -> Bool {
@@ -138,9 +154,11 @@ pub proof fn limit_changes_nothing_else(
   walk: Size?,
   delays: [Offset],
   criteria: Criteria,
+  hold: Seconds,
 ) {
-  spec limited = assess(wait, walk, delays, criteria)
-  spec unlimited = assess(wait, walk, delays, Criteria { ..criteria, broken_below_percent: 0 })
+  spec limited = assess(wait, walk, delays, criteria, hold)
+  spec unlimited =
+    assess(wait, walk, delays, Criteria { ..criteria, broken_below_percent: 0 }, hold)
 
   claim unlimited.reason != :rarely_made
   claim if limited.is_too_rarely_made(criteria) and unlimited.grade() != :broken {
@@ -157,11 +175,12 @@ pub proof fn longer_walk_is_no_better(
   long: Size,
   delays: [Offset],
   criteria: Criteria,
+  hold: Seconds,
 ) {
   require short <= long
 
   claim not outranks(
-    assess(wait, long, delays, criteria).grade(),
-    assess(wait, short, delays, criteria).grade(),
+    assess(wait, long, delays, criteria, hold).grade(),
+    assess(wait, short, delays, criteria, hold).grade(),
   )
 }

@@ -70,6 +70,25 @@ test "a connection without a path is broken" {
     == Assessment { reason: :no_path, walk: none, made: 0, samples: 1 }
 }
 
+test "a hold is met to the second, and counts for both percentage limits" {
+  delays: List<Offset> = [0, 150, 180, 181]
+  expect assess(300, 180, delays, criteria, hold: 29).reason == :rarely_made
+  expect assess(300, 180, delays, criteria, hold: each(30, 59)).reason == :often_missed
+  expect assess(300, 180, delays, criteria, hold: 60)
+    == Assessment { reason: :all_met, walk: 180, made: 3, samples: 4 }
+}
+
+test "a hold counts for nothing where the wait is shorter than the walk" {
+  expect assess(179, 180, [-1, 0, 30], criteria, hold: 600)
+    == Assessment { reason: :too_short, walk: 180, made: 1, samples: 3 }
+  expect assess(180, 180, [-1, 0, 30], criteria, hold: 600).made == 3
+}
+
+test "a hold adds nothing to the wait or the spare time" {
+  wait = each(239, 240, 600, 601, 1200, 1201)
+  expect assess(wait, 180, [0], criteria, hold: 600).reason == reason_for(wait)
+}
+
 test "grades rank from comfortable down to broken" {
   expect Grade.comfortable.is_better_than(:tight)
   expect Grade.tight.is_better_than(:slow)

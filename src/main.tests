@@ -3,6 +3,7 @@ import json
 import server/scenarios { CommandResult, run_command, start_command, write_file }
 import ./grading { Criteria }
 import ./model { World }
+import ./plan { Promise, Stop }
 import ./samples { time }
 
 const example: Str = embed "../examples/mittelland.json"
@@ -203,10 +204,10 @@ fn at_aarau(feeders: [(Str, List<Offset>)], departs: Str) -> plan.Plan {
   given
 }
 
-// Runs a command on the plan, which it finds in aarau.json.
+// Runs a command on the plan, which it finds in the file that the command names.
 fn expect_table(given: plan.Plan, arguments: Str, expected: Str) {
   with_tool(() => {
-    write_file("aarau.json", json.encode(given))
+    write_file(arguments.words().list()[1], json.encode(given))
     expect run_command(arguments) == CommandResult { stdout: expected }
   })
 }
@@ -349,5 +350,116 @@ test "a broken_below_percent above min_made_percent is a mistake in the plan" wi
     write_file("a.json", source.replace("1200", `1200,"broken_below_percent":91`))
     expect run_command("grade a.json")
       == refusal(1, `a.json: "criteria": broken_below_percent can't be above min_made_percent`)
+  })
+}
+
+// ## Holds
+// Each walkway joins platforms 1 and 2, and is given as its time and whether it's step-free.
+fn two_platforms(name: Str, walkways: [(Int, Bool)]) -> plan.Station {
+  plan.Station {
+    name,
+    platforms: ["1", "2"],
+    walkways: walkways.map(((seconds, step_free)) => plan.Walkway {
+      from: "1",
+      to: "2",
+      seconds,
+      step_free,
+    }),
+  }
+}
+
+fn feeding(station: Str, at: Str, delay_seconds: [Offset] = []) -> Stop {
+  Stop { station, platform: "1", arrives: time(at), delay_seconds }
+}
+
+fn leaving(station: Str, at: Str) -> Stop { Stop { station, platform: "2", departs: time(at) } }
+
+fn held(station: Str, from: Str, to: Str, hold_seconds: Int) -> Promise {
+  Promise { station, from, to, hold_seconds }
+}
+
+const strict = Criteria { ..samples.criteria, min_made_percent: 90 }
+
+// The S8 waits for the IC5 at Olten, and then feeds the S28 at Zofingen.
+fn one_hold() -> plan.Plan {
+  plan.Plan {
+    criteria: strict,
+    stations: [
+      two_platforms("Olten", [(120, false), (200, true)]),
+      two_platforms("Zofingen", [(90, true)]),
+    ],
+    trains: [
+      samples.train("IC5", "60", [
+        feeding("Olten", "58", [0, 20, 60, 61, 90, 120, 150, 170, 180, 181]),
+      ]),
+      samples.train("S8", "60", [
+        leaving("Olten", "01"),
+        feeding("Zofingen", "09", [0, 20, 60, 61]),
+      ]),
+      samples.train("S28", "60", [leaving("Zofingen", "13")]),
+    ],
+    promises: [held("Olten", "IC5", "S8", 120), held("Zofingen", "S8", "S28", 0)],
+  }
+}
+
+// The S8 is half-hourly, and waits for two feeders. Nothing is step-free.
+fn two_holds_at_one_stop() -> plan.Plan {
+  plan.Plan {
+    criteria: strict,
+    stations: [two_platforms("Olten", [(150, false)]), two_platforms("Zofingen", [(90, false)])],
+    trains: [
+      samples.train("IC5", "60", [feeding("Olten", "58")]),
+      samples.train("RE12", "60", [feeding("Olten", "58", [0, 100, 100])]),
+      samples.train("S8", "30", [leaving("Olten", "01"), feeding("Zofingen", "09", [0, 10])]),
+      samples.train("S28", "30", [leaving("Zofingen", "12")]),
+    ],
+    promises: [
+      held("Olten", "IC5", "S8", 95),
+      held("Olten", "RE12", "S8", 70),
+      held("Zofingen", "S8", "S28", 0),
+    ],
+  }
+}
+
+test "grade counts a hold for its own promise, and never in place of the walk" with scenarios {
+  var given = one_hold()
+  given.promises.insert(1, held("Olten", "IC5", "S8", 0))
+  expected = """
+    station   from  arrives  to   departs  wait  path       walk  made  grade        why
+    Olten     IC5     58:00  S8     01:00  3:00  stairs     2:00  9/10  comfortable
+    Olten     IC5     58:00  S8     01:00  3:00  step-free  3:20  0/10  broken       shorter than the walk
+    Olten     IC5     58:00  S8     01:00  3:00  stairs     2:00  3/10  broken       too rarely made
+    Olten     IC5     58:00  S8     01:00  3:00  step-free  3:20  0/10  broken       shorter than the walk
+    Zofingen  S8      09:00  S28    13:00  4:00  stairs     1:30   4/4  comfortable
+    Zofingen  S8      09:00  S28    13:00  4:00  step-free  1:30   4/4  comfortable
+
+    stairs: 2 comfortable, 0 tight, 0 slow, 1 broken
+    step-free: 1 comfortable, 0 tight, 0 slow, 2 broken
+
+    """
+  expect_table(given, "grade held.json", expected)
+}
+
+test "retime counts a hold until the wait is shorter than the walk" with scenarios {
+  expected = """
+    effect  station  from  arrived  to  path    wait         made         grade                 why
+    loss    Olten    IC5     58:00  S8  stairs  3:00 > 1:59  9/10 > 0/10  comfortable > broken  shorter than the walk
+
+    1 loss, 0 gains
+
+    """
+  expect_table(one_hold(), "retime held.json S8 --by -1:01", expected)
+}
+
+test "a hold as long as the onward train's interval is a mistake in the plan" with scenarios {
+  var given = two_holds_at_one_stop()
+  given.promises[0].hold_seconds = 1800
+  with_tool(() => {
+    write_file("a.json", json.encode(given))
+    expect run_command("grade a.json") == refusal(
+      1,
+      `a.json: promise from "IC5" to "S8" at "Olten": `
+        + "hold_seconds has to be less than the onward train's interval, 1800 seconds",
+    )
   })
 }

@@ -189,15 +189,18 @@ pub spec fn covered_by(
 
   [to] = stations[station].departures.filter(each => Int(each.train) == onward) else return none
   if feeder == onward or arrivals.size == 0 { return none }
-  Covered { links: arrivals.map(from => Link { station, from, to }) }
+  if promise.hold_seconds >= trains[onward].interval { return none }
+  Covered { links: arrivals.map(from => Link { station, from, to, hold: promise.hold_seconds }) }
 }
 
-pub spec data Link { station: Int, from: Arrival, to: Departure }
+pub spec data Link { station: Int, from: Arrival, to: Departure, hold: Int }
 pub spec data Covered { links: List<Link> }
 
-pub spec fn Timetable.links(self) -> [Link] {
-  @connections.map(each => Link { station: Int(each.station), from: each.from, to: each.to })
+pub spec fn Connection.link(self) -> Link {
+  Link { station: Int(@station), from: @from, to: @to, hold: @hold }
 }
+
+pub spec fn Timetable.links(self) -> [Link] { @connections.map(each => each.link()) }
 
 pub spec fn covered_by_all(
   promises: [plan.Promise],
@@ -264,4 +267,5 @@ pub spec fn Timetable.keeps(
     and station.platforms.find(stop.platform) == connection.from.platform
     and connection.from.time == time
     and connection.from.delays == stop.delay_seconds
+    and connection.hold == promise.hold_seconds
 }

@@ -22,6 +22,7 @@ table Scale | tick: Int {
 type Few = Int where 0 <= it <= 4
 type Written = Int where 0 <= it <= 30
 pub type Move = Int where -30 <= it <= 30
+type Hold = Int where 0 <= it <= 12
 type Delay = Int where -6 <= it <= 6
 pub type Stop = Int where 0 <= it < 2   // One of two stations.
 pub type Which = Int where 0 <= it < 3  // One of three trains, or of three platforms.
@@ -48,10 +49,11 @@ type Calls = List<Call> where 1 <= it.size <= 4
 
 data Line { repeat: Repeat, calls: Calls }
 data Link { from: Place, to: Place, ticks: Few, step_free: Bool, one_way: Bool }
-data Promise { station: Int, from: Int, to: Int, arrives: Int? }
+data Promise { station: Int, from: Int, to: Int, arrives: Int?, hold: Int }
 
-// Promises one of the connections again. It may pick its arrival, written some periods late.
-data Extra { connection: u8, periods_late: Few? }
+// Promises one of the connections again, with a hold. It may pick its arrival, written some periods
+// late.
+data Extra { connection: u8, periods_late: Few?, hold: Hold }
 
 type Extras = List<Extra> where it.size <= 4
 
@@ -96,6 +98,7 @@ fn World.plan(self, promises: [Promise]) -> Plan {
       from: "T{promise.from}",
       to: "T{promise.to}",
       arrives: promise.arrives.map(ticks => @time(ticks)),
+      hold_seconds: @seconds(promise.hold),
     }),
   }
 }
@@ -127,7 +130,7 @@ fn World.promises(self) -> List<Promise> {
   var promises = List<Promise>()
   for station in 0..2 {
     for (from, to) in [(0, 1), (0, 2), (1, 0), (1, 2), (2, 0), (2, 1)] {
-      promise = Promise { station, from, to, arrives: none }
+      promise = Promise { station, from, to, arrives: none, hold: 0 }
       if @allows(promise) { promises.push(promise) }
     }
   }
@@ -137,7 +140,8 @@ fn World.promises(self) -> List<Promise> {
   for extra in @extras {
     Route { from, to, .. } = routes[Int(extra.connection) % routes.size]
     arrives = extra.periods_late.map(late => from.planned + late * period)
-    promises.push(Promise { station: from.call.station, from: from.train, to, arrives })
+    hold = extra.hold % @lines[to].repeat.ticks
+    promises.push(Promise { station: from.call.station, from: from.train, to, arrives, hold })
   }
 
   promises
@@ -148,7 +152,7 @@ fn World.promises(self) -> List<Promise> {
 data Run { train: Int, call: Call, planned: Int }
 
 // From an arrival to one call of another train.
-data Route { from: Run, to: Int, onward: Call }
+data Route { from: Run, to: Int, onward: Call, hold: Int = 0 }
 
 fn World.departures(self, train: Int, station: Int) -> List<Call> {
   @lines[train].calls.filter(call => call.station == station and call.kind != :ends)
@@ -175,10 +179,12 @@ fn World.routes(self, promise: Promise) -> List<Route> {
   @arrivals(promise.from, promise.station)
     .filter(run => (run.planned - (promise.arrives else run.planned)) % period == 0)
     .flat_map(run => @routes_from(run, promise.to))
+    .map(route => Route { ..route, hold: promise.hold })
 }
 
 fn World.allows(self, promise: Promise) -> Bool {
   promise.from != promise.to
+    and promise.hold < @lines[promise.to].repeat.ticks
     and @departures(promise.to, promise.station).size == 1
     and not @routes(promise).is_empty()
 }
@@ -243,7 +249,7 @@ fn World.verdicts(self, promises: [Promise], moves: [Int], access: Access) -> Li
     wait = @wait(route, moves, walk: 0)
     walk = @walk(route, access)
     delays = route.from.call.delays
-    missed = delays.count(delay => walk is none or walk is some(ticks) and delay + ticks > wait)
+    missed = delays.count(delay => is_missed(wait, walk, route.hold, delay))
     (grade, why) = @grade(wait, walk, missed, delays.size)
     Verdict {
       label: @label(route, moves),
@@ -255,6 +261,12 @@ fn World.verdicts(self, promises: [Promise], moves: [Int], access: Access) -> Li
       why,
     }
   })
+}
+
+fn is_missed(wait: Int, path: Int?, hold: Int, delay: Int) -> Bool {
+  walk = path else return true
+  leaves = if wait < walk { wait } else { wait + hold }
+  delay + walk > leaves
 }
 
 fn World.grade(self, wait: Int, path: Int?, missed: Int, samples: Int) -> (Grade, Text) {
@@ -421,9 +433,10 @@ test "a promise is graded or refused as in the model, whichever arrival it picks
   station: Stop,
   from: Which,
   to: Which,
+  hold: Hold,
 ) {
   for arrives in [none] + List<Int?>.filled_by(2 * period, ticks => ticks) {
-    promise = Promise { station, from, to, arrives }
+    promise = Promise { station, from, to, arrives, hold }
     timetable = Timetable.new(world.plan([promise])) catch _ {
       expect not world.allows(promise)
       continue

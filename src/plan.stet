@@ -37,7 +37,13 @@ pub data Stop {
 
 // A connection from one train to another. It covers every arrival of `from` at the station, unless
 // `arrives` picks one, as it has to where a half-hourly train feeds an hourly one.
-pub data Promise { station: Text, from: Text, to: Text, arrives: Time? = none }
+pub data Promise {
+  station: Text,
+  from: Text,
+  to: Text,
+  arrives: Time? = none,
+  hold_seconds: Seconds = 0,  // How long `to` may wait for a late feeder.
+}
 
 // A time since the start of the period, which is written as "28" or "28:30".
 pub data Time { seconds: Seconds }

@@ -55,3 +55,17 @@ test "broken_below_percent is a whole number, up to min_made_percent" {
     ..,
   }
 }
+
+fn with_promise(fields: Str) -> Promise {
+  promises = `"promises": [{"station": "Bern", "from": "IC", "to": "S1"` + fields + `}]`
+  from_json(`{` + criteria_json + `"stations": [], "trains": [], ` + promises + `}`).promises[0]
+}
+
+test "hold_seconds is a whole number from 0, and is 0 if it's left out" {
+  expect with_promise("").hold_seconds == 0
+  expect with_promise(`, "hold_seconds": 90`).hold_seconds == 90
+  expect with_promise(`, "hold_seconds": ` + each("-1", "1.5", `"1:30"`)) fails json.Error {
+    path: "promises[0].hold_seconds",
+    ..,
+  }
+}

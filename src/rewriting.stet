@@ -80,6 +80,7 @@ pub spec fn is_counterpart(
 ) -> Bool {
   onward = planned.trains.get(Int(connection.to.train)) else return false
   moved.station == connection.station
+    and moved.hold == connection.hold
     and moved.from == Arrival { ..connection.from, time: moved.from.time }
     and moved.to == Departure { ..connection.to, time: moved.to.time }
     and moved.from.time == (connection.from.time + seconds).floor_mod(planned.period)

@@ -39,8 +39,9 @@ pub data Arrival { train: TrainId, platform: Size, time: Seconds, delays: Frozen
 // This stands for all the runs: one leaves at `time`, and the others whole intervals from it.
 pub data Departure { train: TrainId, platform: Size, time: Seconds }
 
-// A promise to the passengers of one arrival.
-pub data Connection { station: StationId, from: Arrival, to: Departure }
+// A promise to the passengers of one arrival. If it's late, the onward train waits for up to
+// `hold`.
+pub data Connection { station: StationId, from: Arrival, to: Departure, hold: Seconds = 0 }
 
 pub fn Timetable.find_station(self, name: Str) -> StationId? {
   claim if result is some(id) {

@@ -134,6 +134,12 @@ test "a refused promise says what's wrong with it" {
     == "promise from \"{from}\" to \"{to}\" at \"Olten\": {message}"
 }
 
+test "a hold has to be less than the onward train's interval, whatever the feeder's is" {
+  expect fault_in(plan.Promise { ..promise("IC", "S1"), hold_seconds: each(1800, 3599) }) is none
+  expect fault_in(plan.Promise { ..promise("IC", "S1"), hold_seconds: each(3600, 0xffff_ffff) })
+    == :hold_too_long(3600)
+}
+
 test "moving trains moves their times round the period" {
   timetable = Timetable.new(promising(promise("IC", "S1")))
   Connection { from, to, .. } = timetable.connections[1]

@@ -15,7 +15,7 @@ proof fn counterpart_exists(
 
   claim any moved in rewritten.connections { is_counterpart(planned, connection, moved, seconds) }
 
-  link = Link { station: Int(connection.station), from: connection.from, to: connection.to }
+  link = connection.link()
   timetable.link_has_promise(planned, given.promises, link)
   number = given.promises.find_where(promise => planned.covers(promise, link)) else return
   station = rewritten.stations[link.station]
@@ -30,7 +30,7 @@ proof fn counterpart_exists(
     each => is_moved(given, link.to.call(), each.call(), seconds, :departure)
   ) else return
 
-  moved = Link { station: link.station, from, to }
+  moved = Link { ..link, from, to }
   still_covered(given, later, seconds, planned, rewritten, number, link, moved)
   timetable.covered_link_is_listed(later, rewritten, later.promises[number], moved)
   at = rewritten.links().find(moved) else return
@@ -53,7 +53,9 @@ proof fn still_covered(
   require moved.station == link.station,
     rewritten.stations[link.station].arrivals.has(moved.from),
     rewritten.stations[link.station].departures.has(moved.to)
-  require moved.from.train == link.from.train, moved.to.train == link.to.train
+  require moved.from.train == link.from.train,
+    moved.to.train == link.to.train,
+    moved.hold == link.hold
   require moved.from.time == (link.from.time + seconds).floor_mod(planned.period)
 
   claim rewritten.covers(later.promises[number], moved)

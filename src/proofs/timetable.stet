@@ -87,6 +87,7 @@ pub spec fn Timetable.covers(self, promise: plan.Promise, link: Link) -> Bool {
     and @trains.find_where(train => train.name == promise.to) == Int(link.to.train)
     and @stations[position].arrivals.has(link.from)
     and @stations[position].departures.has(link.to)
+    and link.hold == promise.hold_seconds
     and if promise.arrives is some(picked) { link.from.time == picked.seconds % @period }
 }
 
