@@ -147,6 +147,44 @@ pub spec fn breaking_percent(criteria: Criteria) -> Int {
   if criteria.min_made_percent < 50 { criteria.min_made_percent } else { 50 }
 }
 
+// Returns the shortest hold with which a connection meets `min_made_percent`. It's none if no hold
+// would count, or there are no delays to judge by.
+pub fn hold_needed(wait: Size, walk: Size?, delays: [Offset], criteria: Criteria) -> Seconds? {
+  claim is_hold_needed(result, wait, walk, delays, criteria)
+
+  walk_time = try walk
+  if wait < walk_time or delays.is_empty() { return none }
+  enough = (delays.size * criteria.min_made_percent).ceil_div(100)
+  if enough == 0 { return 0 }
+  max(nth_smallest(delays, enough) - (wait - walk_time), 0)
+}
+
+// `n` counts from 1.
+fn nth_smallest(delays: [Offset], n: Size) -> Offset {
+  require 1 <= n <= delays.size
+
+  claim delays.count(delay => delay <= result) >= n
+  claim delays.count(delay => delay < result) < n
+
+  delays.sorted()[n - 1]
+}
+
+// That hold meets `min_made_percent`, and no shorter one does.
+pub spec fn is_hold_needed(
+  found: Seconds?,
+  wait: Int,
+  walk: Size?,
+  delays: [Offset],
+  criteria: Criteria,
+) -> Bool {
+  least = criteria.min_made_percent * delays.size
+  (found is not none) == (walk is some(time) and time <= wait and delays.size > 0)
+    and if found is some(hold) {
+      100 * survived(wait, walk, delays, hold) >= least
+        and every shorter in 0..hold { 100 * survived(wait, walk, delays, shorter) < least }
+    }
+}
+
 // The limit on how rarely a connection is made changes nothing for one that meets it, and no reason
 // for one that's broken without it.
 pub proof fn limit_changes_nothing_else(

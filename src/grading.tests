@@ -95,3 +95,26 @@ test "grades rank from comfortable down to broken" {
   expect Grade.slow.is_better_than(:broken)
   expect not Grade.slow.is_better_than(:slow)
 }
+
+// The connection has two minutes to spare.
+fn hold_for(min_made_percent: Percent, delays: [Offset]) -> Seconds? {
+  hold_needed(300, 180, delays, Criteria { ..criteria, min_made_percent })
+}
+
+test "the hold that's needed covers just enough delays, in any order and with no rounding" {
+  expect hold_for(each(1, 33), [400, -10, 200]) == 0
+  expect hold_for(each(34, 66), [400, -10, 200]) == 80
+  expect hold_for(each(67, 100), [400, -10, 200]) == 280
+  expect hold_for(each(26, 50, 75), [121, 900, 121, 121]) == 1
+  expect hold_for(0, [900]) == 0
+}
+
+test "the hold that's needed may be longer than any that a plan could give" {
+  expect hold_needed(180, 180, [0xffff_ffff], criteria) == 0xffff_ffff
+}
+
+test "no hold is named without a path, time for the walk, or recorded delays" {
+  expect hold_needed(300, none, [0], criteria) is none
+  expect hold_needed(179, 180, [-60], criteria) is none
+  expect hold_for(each(0, 75), []) is none
+}
