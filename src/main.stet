@@ -4,6 +4,7 @@ import io
 import system
 import ./clock { Offset }
 import ./connections
+import ./holds
 import ./plan
 import ./report
 import ./retiming
@@ -15,6 +16,7 @@ type Command =
   | grade(plan: cli.File)  // grade every promised connection
   | transfers(plan: cli.File, station: Text, Filter)  // list the trains that passengers could catch
   | retime(plan: cli.File, train: Text, Move)  // list the gains and losses from moving a train
+  | holds(plan: cli.File)  // list what holding trains for late feeders saves
 
 data Filter {
   from: Text?,  // only for passengers who arrive on this train
@@ -74,11 +76,16 @@ fn list_effects(timetable: Timetable, name: Str, seconds: Offset) -> Text {
   report.effects_table(timetable, effects)
 }
 
+fn list_holds(timetable: Timetable) -> Text {
+  report.hold_tables(timetable, holds.benefits(timetable))
+}
+
 fn run(command: Command) {
   answer = match command {
     :grade(file) => list_grades(load(file))
     :transfers(file, station, filter) => list_transfers(load(file), station, filter)
     :retime(file, train, move) => list_effects(load(file), train, move.amount.seconds)
+    :holds(file) => list_holds(load(file))
   }
 
   io.with_stdout(printer => printer(answer)) catch e {

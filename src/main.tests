@@ -134,6 +134,20 @@ test "every row that retime prints matches the model" (
   })
 }
 
+test "every row that holds prints matches the model" (world: World) with scenarios {
+  (benefits, saved) = world.printed_benefits()
+  var expected = List<Text>()
+  if not benefits.is_empty() {
+    expected += ["station from arrives to path hold needs made grade why"] + benefits + [""]
+  }
+
+  expected.push("{saved} saved")
+  with_tool(() => {
+    write_file("drawn.json", world.source())
+    expect printed("holds drawn.json") == single_spaced(expected)
+  })
+}
+
 test "a request for something that isn't there exits with 2" with scenarios {
   with_tool(() => {
     expect run_command("transfers x Olten") == refusal(2, `"x": no such file or folder`)
@@ -163,6 +177,7 @@ test "a damaged plan is answered or refused, and never causes a panic" (position
   if byte is some(new_byte) { source[index] = new_byte } else { source.truncate(index) }
   timetable = Timetable.new(plan.from_json(source)) catch _ { return }
   _ = list_grades(timetable)
+  _ = list_holds(timetable)
   for train in timetable.trains { _ = list_effects(timetable, train.name, 120) }
   for station in timetable.stations {
     _ = list_transfers(timetable, station.name, Filter { from: none })
@@ -462,4 +477,35 @@ test "a hold as long as the onward train's interval is a mistake in the plan" wi
         + "hold_seconds has to be less than the onward train's interval, 1800 seconds",
     )
   })
+}
+
+test "holds says how long a hold has to be where there's none" with scenarios {
+  given = plan.Plan {
+    criteria: Criteria { ..strict, min_made_percent: 67 },
+    stations: [two_platforms("Olten", [(60, true)])],
+    trains: [
+      samples.train("IC5", "30", [feeding("Olten", "28", [400, -10, 200])]),
+      samples.train("S8", "30", [leaving("Olten", "01")]),
+      samples.train("RE12", "60", [leaving("Olten", "06")]),
+    ],
+    promises: [
+      Promise { ..held("Olten", "IC5", "S8", 0), arrives: time("28") },
+      Promise { ..held("Olten", "IC5", "RE12", 0), arrives: time("58") },
+    ],
+  }
+
+  expected = """
+    station  from  arrives  to  path       hold  needs  made       grade            why
+    Olten    IC5     28:00  S8  stairs     0:00   4:40  1/3 > 1/3  broken > broken  too rarely made
+    Olten    IC5     28:00  S8  step-free  0:00   4:40  1/3 > 1/3  broken > broken  too rarely made
+
+    0 saved
+
+    """
+  expect_table(given, "holds held.json", expected)
+}
+
+test "holds leaves out a table with no rows" with scenarios {
+  given = plan.Plan { ..one_hold(), promises: [held("Zofingen", "S8", "S28", 0)] }
+  expect_table(given, "holds held.json", "0 saved\n")
 }

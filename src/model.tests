@@ -245,22 +245,41 @@ fn World.wait(self, route: Route, moves: [Int], walk: Int) -> Int {
 
 // The verdicts are in the plan's order.
 fn World.verdicts(self, promises: [Promise], moves: [Int], access: Access) -> List<Verdict> {
-  promises.flat_map(promise => @routes(promise)).map(route => {
-    wait = @wait(route, moves, walk: 0)
-    walk = @walk(route, access)
-    delays = route.from.call.delays
-    missed = delays.count(delay => is_missed(wait, walk, route.hold, delay))
-    (grade, why) = @grade(wait, walk, missed, delays.size)
-    Verdict {
-      label: @label(route, moves),
-      wait: @seconds(wait),
-      walk: walk.map(ticks => @seconds(ticks)),
-      made: delays.size - missed,
-      samples: delays.size,
-      grade,
-      why,
-    }
-  })
+  promises
+    .flat_map(promise => @routes(promise))
+    .map(route => @verdict(route, moves, access, route.from.call.delays))
+}
+
+fn World.verdict(self, route: Route, moves: [Int], access: Access, delays: [Int]) -> Verdict {
+  wait = @wait(route, moves, walk: 0)
+  walk = @walk(route, access)
+  missed = delays.count(delay => is_missed(wait, walk, route.hold, delay))
+  (grade, why) = @grade(wait, walk, missed, delays.size)
+  Verdict {
+    label: @label(route, moves),
+    wait: @seconds(wait),
+    walk: walk.map(ticks => @seconds(ticks)),
+    made: delays.size - missed,
+    samples: delays.size,
+    grade,
+    why,
+  }
+}
+
+// Tries longer and longer holds. The answer is in ticks.
+fn World.needs(self, route: Route, access: Access) -> Int? {
+  delays = route.from.call.delays
+  if delays.is_empty() or @wait(route, [0, 0, 0], walk: 0) < try @walk(route, access) {
+    return none
+  }
+
+  var hold = 0
+  while @verdict(Route { ..route, hold }, [0, 0, 0], access, delays).made * 100
+      < @min_made * delays.size {
+    hold += 1
+  }
+
+  hold
 }
 
 fn is_missed(wait: Int, path: Int?, hold: Int, delay: Int) -> Bool {
@@ -356,15 +375,38 @@ pub fn World.printed_effects(self, train: Which, ticks: Move) -> (List<Text>, Li
       was = before[access][i]
       now = after[access][i]
       waits = "{duration(was.wait)} > {duration(now.wait)}"
-      counts = "{was.made}/{was.samples} > {now.made}/{now.samples}"
-      made: Text = if was.samples == 0 { "no data" } else { counts }
-      change = "{@heading(was.label)} {path} {waits} {made} {was.grade} > {now.grade} {now.why}"
+      change = "{@heading(was.label)} {path} {waits} {comparison(was, now)}"
       if Int(now.grade) > Int(was.grade) { losses.push("loss {change}") }
       if Int(now.grade) < Int(was.grade) { gains.push("gain {change}") }
     }
   }
 
   (losses, gains)
+}
+
+fn comparison(was: Verdict, now: Verdict) -> Text {
+  counts = "{was.made}/{was.samples} > {now.made}/{now.samples}"
+  made: Text = if was.samples == 0 { "no data" } else { counts }
+  "{made} {was.grade} > {now.grade} {now.why}"
+}
+
+// Returns the rows that say what the holds do, and how many of them improve.
+pub fn World.printed_benefits(self) -> (List<Text>, Int) {
+  var lines = List<Text>(), saved = 0
+  for route in @promises().flat_map(promise => @routes(promise)) {
+    for (access, path) in [(Access.stairs, "stairs"), (:step_free, "step-free")] {
+      needs = @needs(route, access)
+      if route.hold == 0 and (needs is none or needs == 0) { continue }
+      was = @verdict(Route { ..route, hold: 0 }, [0, 0, 0], access, route.from.call.delays)
+      now = @verdict(route, [0, 0, 0], access, route.from.call.delays)
+      needed: Text = if needs is some(ticks) { duration(@seconds(ticks)) } else { "-" }
+      holds = "{duration(@seconds(route.hold))} {needed}"
+      lines.push("{@heading(was.label)} {path} {holds} {comparison(was, now)}")
+      if Int(now.grade) < Int(was.grade) { saved += 1 }
+    }
+  }
+
+  (lines, saved)
 }
 
 pub fn World.written_move(self, ticks: Move) -> Text {

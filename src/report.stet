@@ -5,6 +5,7 @@ import unicode
 import ./clock
 import ./connections { Graded }
 import ./grading { Assessment, Grade, Reason }
+import ./holds { Benefit }
 import ./layout { Access }
 import ./retiming { Change, Effects }
 import ./timetable { Arrival, Connection, StationId, Timetable }
@@ -87,7 +88,7 @@ fn assessment_cells(access: Access, assessment: Assessment) -> List<Text> {
   cells + reason_cells(assessment.reason)
 }
 
-// Shows one count, as in "8/10", or those before and after a move, which share their samples.
+// Shows one count, as in "8/10", or those before and after a change, which share their samples.
 fn made_cell(assessments: [Assessment]) -> Text {
   if assessments.all(each => each.samples == 0) { return "no data" }
   assessments.map(each => "{each.made}/{each.samples}").join(" > ")
@@ -123,9 +124,35 @@ fn change_cells(timetable: Timetable, effect: Str, change: Change) -> List<Text>
   cells += connection_cells(timetable, before.connection)
   cells.push(access.label)
   cells.push("{clock.show(before.wait)} > {clock.show(after.wait)}")
-  cells.push(made_cell([before.by(access), after.by(access)]))
-  cells.push("{before.grade(access).name} > {after.grade(access).name}")
-  cells + reason_cells(after.by(access).reason)
+  cells + comparison_cells(before.by(access), after.by(access))
+}
+
+fn comparison_cells(before: Assessment, after: Assessment) -> List<Text> {
+  cells: List<Text> = [made_cell([before, after]), "{before.grade().name} > {after.grade().name}"]
+  cells + reason_cells(after.reason)
+}
+
+// Lists what the holds do, and then counts the grades that they improve.
+pub fn hold_tables(timetable: Timetable, benefits: [Benefit]) -> Text {
+  var text = ""
+  if not benefits.is_empty() { text += "{benefit_table(timetable, benefits)}\n" }
+  text + "{benefits.count(benefit => benefit.is_saved())} saved\n"
+}
+
+fn benefit_table(timetable: Timetable, benefits: [Benefit]) -> Text {
+  var rows: List<List<Text>> = [
+    ["station", "from", "arrives", "to", "path", "hold", "needs", "made", "grade", "why"],
+  ]
+
+  for benefit in benefits {
+    var cells = connection_cells(timetable, benefit.connection)
+    cells.push(benefit.access.label)
+    cells.push(clock.show(benefit.connection.hold))
+    cells.push(if benefit.needs is some(needs) { clock.show(needs) } else { "-" })
+    rows.push(cells + comparison_cells(benefit.unheld, benefit.held))
+  }
+
+  unicode.format_table(rows, [:left, :left, :right, :left, :left, :right, :right])
 }
 
 // A comfortable connection gets no cell, so that its line doesn't end in spaces.
