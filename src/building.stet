@@ -148,10 +148,15 @@ fn station_without_trains(given: plan.Station) -> Station {
 fn Timetable.add_train(edit self, given: plan.Train, station_positions: Map<Text, Size>) {
   proved require are_positions(station_positions, @stations.map(station => station.name))
 
+  spec added = Train {
+    name: given.name,
+    interval: given.interval.seconds,
+    recoveries: given.stops.map(stop => stop.recovery_seconds),
+  }
+
   claim identical(self, Timetable { ..old self, stations: @stations, trains: @trains })
   claim if succeeds {
-    @trains == old @trains + [Train { name: given.name, interval: given.interval.seconds }]
-      and @period % given.interval.seconds == 0
+    @trains == old @trains + [added] and @period % given.interval.seconds == 0
   }
 
   claim @stations.size == (old @stations).size
@@ -172,7 +177,8 @@ fn Timetable.add_train(edit self, given: plan.Train, station_positions: Map<Text
     fail Mistake { context: "train \"{given.name}\"", fault: :uneven_interval }
   }
 
-  @trains.push(Train { name: given.name, interval })
+  recoveries = given.stops.map(stop => stop.recovery_seconds)
+  @trains.push(Train { name: given.name, interval, recoveries })
   train = TrainId.at(@trains, @trains.size - 1)
   for i, stop in given.stops {
     invariant @stations.size == (old @stations).size
@@ -182,20 +188,28 @@ fn Timetable.add_train(edit self, given: plan.Train, station_positions: Map<Text
 
     {
       position = station_positions.get(stop.station) else fail Fault.unknown_station
-      @stations[position].add_stop(stop, train, interval, @period)
+      @stations[position].add_stop(stop, i, train, interval, @period)
     } catch fault {
       fail Mistake { context: "train \"{given.name}\" at \"{stop.station}\"", fault }
     }
   }
 }
 
-fn Station.add_stop(edit self, stop: plan.Stop, train: TrainId, interval: Period, period: Period) {
+// `number` is the stop's position among its train's.
+fn Station.add_stop(
+  edit self,
+  stop: plan.Stop,
+  number: Size,
+  train: TrainId,
+  interval: Period,
+  period: Period,
+) {
   claim @has_same_site(old self)
   claim if succeeds {
     every event: Event {
       @calls(event)
         == (old self).calls(event)
-          + calls_of_stop(stop, @platforms, Int(train), interval, period, event)
+          + calls_of_stop(stop, number, @platforms, Int(train), interval, period, event)
     }
   }
 
@@ -210,15 +224,15 @@ fn Station.add_stop(edit self, stop: plan.Stop, train: TrainId, interval: Period
     for run in 0..period / interval {
       invariant @calls(:arrival)
         == (old self).calls(:arrival)
-          + calls_of_stop(stop, @platforms, Int(train), interval, period, :arrival)[..run]
+          + calls_of_stop(stop, number, @platforms, Int(train), interval, period, :arrival)[..run]
 
       time = arrives.seconds % interval + run * interval
-      @arrivals.push(Arrival { train, platform, time, delays })
+      @arrivals.push(Arrival { train, stop: number, platform, time, delays })
     }
   }
 
   if stop.departs is some(departs) {
-    @departures.push(Departure { train, platform, time: departs.seconds })
+    @departures.push(Departure { train, stop: number, platform, time: departs.seconds })
   }
 }
 

@@ -22,14 +22,14 @@ spec fn are_distinct(names: [Text]) -> Bool {
 pub type Event = arrival | departure
 
 // An arrival or a departure, whether it's read from a plan or from a timetable.
-pub spec data Call { train: Int, platform: Int?, time: Int, delays: List<Offset> }
+pub spec data Call { train: Int, stop: Int, platform: Int?, time: Int, delays: List<Offset> }
 
 pub spec fn Arrival.call(self) -> Call {
-  Call { train: Int(@train), platform: @platform, time: @time, delays: @delays }
+  Call { train: Int(@train), stop: @stop, platform: @platform, time: @time, delays: @delays }
 }
 
 pub spec fn Departure.call(self) -> Call {
-  Call { train: Int(@train), platform: @platform, time: @time, delays: [] }
+  Call { train: Int(@train), stop: @stop, platform: @platform, time: @time, delays: [] }
 }
 
 pub spec fn Station.calls(self, event: Event) -> [Call] {
@@ -59,6 +59,7 @@ pub proof fn times_are_exact(once: Seconds, interval: Period, period: Period, ti
 // A stop has an arrival for each run, and one departure that stands for all of them.
 pub spec fn calls_of_stop(
   stop: plan.Stop,
+  number: Int,
   platforms: [Text],
   train: Int,
   interval: Period,
@@ -70,11 +71,11 @@ pub spec fn calls_of_stop(
     :arrival => {
       arrives = stop.arrives else return []
       times_of(arrives.seconds, interval, period)
-        .map(time => Call { train, platform, time, delays: stop.delay_seconds })
+        .map(time => Call { train, stop: number, platform, time, delays: stop.delay_seconds })
     }
     :departure => {
       departs = stop.departs else return []
-      [Call { train, platform, time: departs.seconds, delays: [] }]
+      [Call { train, stop: number, platform, time: departs.seconds, delays: [] }]
     }
   }
 }
@@ -89,9 +90,10 @@ spec fn calls_of_stops(
   event: Event,
 ) -> [Call] {
   stop = stops.last() else return []
-  earlier = calls_of_stops(stops[..stops.size - 1], name, platforms, train, interval, period, event)
+  number = stops.size - 1
+  earlier = calls_of_stops(stops[..number], name, platforms, train, interval, period, event)
   if stop.station != name { return earlier }
-  earlier + calls_of_stop(stop, platforms, train, interval, period, event)
+  earlier + calls_of_stop(stop, number, platforms, train, interval, period, event)
 }
 
 // All the calls at one station, in the plan's order.
@@ -145,6 +147,7 @@ spec fn are_trains(trains: [Train], given: [plan.Train], period: Period) -> Bool
       and train.interval == given[i].interval.seconds
       and period % train.interval == 0
       and train.shift == 0
+      and train.recoveries == given[i].stops.map(stop => stop.recovery_seconds)
   }
 }
 

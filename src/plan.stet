@@ -33,6 +33,7 @@ pub data Stop {
   arrives: Time? = none,
   departs: Time? = none,
   delay_seconds: List<Offset> = [],  // How late it arrived on past days.
+  recovery_seconds: Size = 0,        // How much lateness it can make up since the stop before.
 }
 
 // A connection from one train to another. It covers every arrival of `from` at the station, unless

@@ -69,3 +69,17 @@ test "hold_seconds is a whole number from 0, and is 0 if it's left out" {
     ..,
   }
 }
+
+fn with_stop(fields: Str) -> Stop {
+  stops = `"stops": [{"station": "Bern", "platform": "1", "arrives": "5"` + fields + `}]`
+  from_json(with_train(`"every": "30", ` + stops)).trains[0].stops[0]
+}
+
+test "recovery_seconds is a whole number from 0, and is 0 if it's left out" {
+  expect with_stop("").recovery_seconds == 0
+  expect with_stop(`, "recovery_seconds": 30`).recovery_seconds == 30
+  expect with_stop(`, "recovery_seconds": ` + each("-1", "1.5", `"0:30"`)) fails json.Error {
+    path: "trains[0].stops[0].recovery_seconds",
+    ..,
+  }
+}

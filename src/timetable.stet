@@ -22,7 +22,8 @@ pub type Timetable {
 pub data Train {
   name: Text,
   interval: Period,  // This divides the period.
-  shift: Int = 0,    // How much later it runs than planned. Its arrivals and departures omit this.
+  shift: Int = 0,  // How much later it runs than planned. Its arrivals and departures omit this.
+  recoveries: List<Size> = [],  // For each stop, the lateness that it can make up on the way there.
 }
 
 pub data Station {
@@ -34,10 +35,17 @@ pub data Station {
 }
 
 // One run's arrival, so a half-hourly train has two in an hour. They share their recorded delays.
-pub data Arrival { train: TrainId, platform: Size, time: Seconds, delays: Frozen<List<Offset>> }
+// `stop` is a position among the train's stops, since it may call at a station more than once.
+pub data Arrival {
+  train: TrainId,
+  stop: Size,
+  platform: Size,
+  time: Seconds,
+  delays: Frozen<List<Offset>>,
+}
 
 // This stands for all the runs: one leaves at `time`, and the others whole intervals from it.
-pub data Departure { train: TrainId, platform: Size, time: Seconds }
+pub data Departure { train: TrainId, stop: Size, platform: Size, time: Seconds }
 
 // A promise to the passengers of one arrival. If it's late, the onward train waits for up to
 // `hold`.

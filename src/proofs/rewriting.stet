@@ -106,9 +106,7 @@ proof fn call_is_moved(
   interval = train.interval.seconds
   prove planned.trains[call.train].interval == interval and period % interval == 0
   prove is_later_train(train, later.trains[call.train], seconds)
-  number = train.stops.find_where(
-    stop => timetable.is_call_of(stop, station, interval, period, event, call)
-  ) else return
+  number = call.stop
   stop = later.trains[call.train].stops[number]
   moved = Call {
     ..call,

@@ -10,9 +10,12 @@ pub proof fn stop_has_its_calls(
   event: Event,
   call: Call,
 ) {
-  require 0 <= train < trains.size, trains[train].stops.has(stop), stop.station == station.name
+  require 0 <= train < trains.size,
+    trains[train].stops.get(call.stop) == stop,
+    stop.station == station.name
   require calls_of_stop(
     stop,
+    call.stop,
     station.platforms,
     train,
     trains[train].interval.seconds,
@@ -49,13 +52,14 @@ proof fn stops_have_call(
   event: Event,
   call: Call,
 ) {
-  require stops.has(stop), stop.station == station.name
-  require calls_of_stop(stop, station.platforms, train, interval, period, event).has(call)
+  require stops.get(call.stop) == stop, stop.station == station.name
+  require calls_of_stop(stop, call.stop, station.platforms, train, interval, period, event)
+    .has(call)
 
   claim calls_of_stops(stops, station.name, station.platforms, train, interval, period, event)
     .has(call)
 
-  if stops[stops.size - 1] != stop {
+  if call.stop < stops.size - 1 {
     stops_have_call(stops[..stops.size - 1], station, train, interval, period, stop, event, call)
   }
 }
@@ -151,7 +155,8 @@ pub spec fn is_call_of(
   call: Call,
 ) -> Bool {
   stop.station == station.name
-    and calls_of_stop(stop, station.platforms, call.train, interval, period, event).has(call)
+    and calls_of_stop(stop, call.stop, station.platforms, call.train, interval, period, event)
+      .has(call)
 }
 
 pub proof fn call_has_stop(
@@ -163,9 +168,9 @@ pub proof fn call_has_stop(
 ) {
   require calls_of_trains(trains, station.name, station.platforms, period, event).has(call)
 
-  claim trains.get(call.train) is some(train) and any stop in train.stops {
-    is_call_of(stop, station, train.interval.seconds, period, event, call)
-  }
+  claim trains.get(call.train) is some(train)
+    and train.stops.get(call.stop) is some(stop)
+    and is_call_of(stop, station, train.interval.seconds, period, event, call)
 
   last = trains.last() else return
   earlier = trains[..trains.size - 1]
@@ -191,7 +196,8 @@ proof fn call_is_among_stops(
     .has(call)
 
   claim call.train == train
-    and any stop in stops { is_call_of(stop, station, interval, period, event, call) }
+    and stops.get(call.stop) is some(stop)
+    and is_call_of(stop, station, interval, period, event, call)
 
   if stops.size == 0 { return }
   earlier = stops[..stops.size - 1]
@@ -222,8 +228,10 @@ proof fn promised_arrival_is_connected(
   interval = given.trains[train].interval.seconds
   prove timetable.trains[train].interval == interval
   times_are_exact(arrives.seconds, interval, timetable.period, time)
+  number = given.trains[train].stops.find(stop) else return
   call = Call {
     train,
+    stop: number,
     platform: station.platforms.find(stop.platform),
     time,
     delays: stop.delay_seconds,

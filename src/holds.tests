@@ -1,0 +1,46 @@
+import ./plan { Promise, Stop }
+import ./samples { arriving, at_olten, departing, promise, time, train }
+
+// The S1 runs from Olten through A, B and C. The IC can feed it at any of them.
+fn line(recoveries: [Size; 4], holds: [(Str, Seconds)]) -> Timetable {
+  var given = at_olten([train("S1", "30", []), train("IC", "30", [])])
+  for name in ["A", "B", "C"] { given.stations.push(plan.Station { name, platforms: ["1"] }) }
+  for i, station in ["Olten", "A", "B", "C"] {
+    given.trains[0].stops.push(Stop {
+      ..departing("1", "5"),
+      station,
+      recovery_seconds: recoveries[i],
+    })
+
+    given.trains[1].stops.push(Stop { ..arriving("1", "0"), station })
+  }
+
+  given.promises =
+    holds.map(((station, hold_seconds)) => Promise { station, from: "IC", to: "S1", hold_seconds })
+  Timetable.new(given)
+}
+
+test "a hold makes only its own train late, and only at the stops after it" {
+  expect worst_lateness(line([0; 4], [("A", 60)])) == [[0, 0, 60, 60], [0, 0, 0, 0]]
+}
+
+test "holds don't add up, at one stop or along the line" {
+  expect worst_lateness(line([0; 4], [("Olten", 70), ("Olten", 95), ("Olten", 20)]))[0]
+    == [0, 95, 95, 95]
+  expect worst_lateness(line([0; 4], [("B", 90), ("A", 40), ("Olten", 60)]))[0] == [0, 60, 60, 90]
+}
+
+test "a stop's recovery comes off the lateness before it, and is never saved up" {
+  expect worst_lateness(line([500, 20, 30, 45], [("Olten", 180)]))[0] == [0, 160, 130, 85]
+  expect worst_lateness(line([0, each(60, 1 << 50), 10, 0], [("Olten", 60), ("A", 50)]))[0]
+    == [0, 0, 40, 40]
+}
+
+test "a train that calls twice at a station is held where it departs" {
+  stops = [arriving("2", "1"), arriving("2", "10"), departing("2", "12"), arriving("2", "30")]
+  given = at_olten(
+    [train("Loop", "60", stops), train("IC", "60", [arriving("1", "8")])],
+    [Promise { ..promise("IC", "Loop"), hold_seconds: 60 }],
+  )
+  expect worst_lateness(Timetable.new(given))[0] == [0, 0, 0, 60]
+}
