@@ -74,7 +74,7 @@ pub fn Assessment.grade(self) -> Grade { @reason.grade }
 pub fn assess(
   wait: Size,
   walk: Size?,
-  delays: [Offset],
+  delays: [Int],
   criteria: Criteria,
   hold: Seconds = 0,
 ) -> Assessment {
@@ -118,7 +118,7 @@ pub fn assess(
 pub spec fn deserved_grade(
   wait: Int,
   walk: Size?,
-  delays: [Offset],
+  delays: [Int],
   criteria: Criteria,
   hold: Int,
 ) -> Grade {
@@ -132,7 +132,7 @@ pub spec fn deserved_grade(
   if has_margin and is_reliable { :comfortable } else { :tight }
 }
 
-pub spec fn survived(wait: Int, walk: Size?, delays: [Offset], hold: Int) -> Int {
+pub spec fn survived(wait: Int, walk: Size?, delays: [Int], hold: Int) -> Int {
   time = walk else return 0
   delays.count(delay => delay + time <= wait or (time <= wait and delay + time <= wait + hold))
 }

@@ -1,9 +1,9 @@
-// What holding trains for late feeders does.
+// What holding trains for late feeders does, and what it could cost further down the line.
 pub module
 
-import ./clock { Seconds }
-import ./connections
-import ./grading { Assessment, outranks }
+import ./clock { Offset, Seconds }
+import ./connections { Graded }
+import ./grading { Assessment, Grade, outranks }
 import ./layout { Access }
 import ./timetable { Connection, Timetable, TrainId }
 
@@ -72,6 +72,65 @@ fn benefit(timetable: Timetable, connection: Connection, access: Access) -> Bene
 }
 
 // ## The worst case
+// A connection whose grade gets worse on one path, if holds make its feeder `late`.
+pub data Risk {
+  connection: Connection,
+  access: Access,
+  late: Seconds,
+  before: Assessment,
+  after: Assessment,
+}
+
+// Lists the grades that get worse if every hold is used in full, in the order of `grade_all`.
+pub fn risks(timetable: Timetable) -> List<Risk> {
+  // Every grade that the worst case makes worse is listed.
+  claim every connection in timetable.connections {
+    graded = connections.grade_one(timetable, connection)
+    every access: Access {
+      if outranks(graded.grade(access), worst_grade(timetable, graded, access)) {
+        any listed in result { listed.connection == connection and listed.access == access }
+      }
+    }
+  }
+
+  // No other is, and each has the grade that `grade_all` gives it and the one that it falls to.
+  claim every listed in result {
+    graded = connections.grade_one(timetable, listed.connection)
+    timetable.connections.has(listed.connection)
+      and listed.late
+        == lateness(timetable, Int(listed.connection.from.train), listed.connection.from.stop)
+      and listed.before.grade() == graded.grade(listed.access)
+      and listed.after.grade() == worst_grade(timetable, graded, listed.access)
+      and outranks(listed.before.grade(), listed.after.grade())
+  }
+
+  lates = worst_lateness(timetable)
+  var found = List<Risk>()
+  for connection in timetable.connections {
+    late = lates[Int(connection.from.train)][connection.from.stop]
+    for access in Access.all {
+      row = risk(timetable, connection, access, late)
+      if row.before.grade().is_better_than(row.after.grade()) { found.push(row) }
+    }
+  }
+
+  found
+}
+
+fn risk(timetable: Timetable, connection: Connection, access: Access, late: Seconds) -> Risk {
+  Connection { station, from, to, hold } = connection
+  wait = timetable.wait(from, to, earliest: 0)
+  walk = timetable.stations[station].walk_time(from, to, access)
+  delays: [Offset] = if from.delays.is_empty() { [0] } else { from.delays }
+  Risk {
+    connection,
+    access,
+    late,
+    before: grading.assess(wait, walk, delays, timetable.criteria, hold),
+    after: grading.assess(wait, walk, delays.map(delay => delay + late), timetable.criteria, hold),
+  }
+}
+
 // Returns how late each train reaches each of its stops, if every hold is used in full.
 fn worst_lateness(timetable: Timetable) -> List<List<Seconds>> {
   claim result.size == timetable.trains.size
@@ -99,6 +158,25 @@ fn follow(holds: [Seconds], recoveries: [Size]) -> List<Seconds> {
   }
 
   arrivals
+}
+
+// A connection's grade in the worst case. The onward train's own lateness plays no part.
+pub spec fn worst_grade(timetable: Timetable, graded: Graded, access: Access) -> Grade {
+  from = graded.connection.from
+  late = lateness(timetable, Int(from.train), from.stop)
+  delays: [Int] = if from.delays.size == 0 {
+    [late]
+  } else {
+    from.delays.map(delay => delay + late)
+  }
+
+  grading.deserved_grade(
+    graded.wait,
+    graded.by(access).walk,
+    delays,
+    timetable.criteria,
+    graded.connection.hold,
+  )
 }
 
 // How late a train reaches a stop in the worst case, as README.md defines it.

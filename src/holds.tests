@@ -44,3 +44,38 @@ test "a train that calls twice at a station is held where it departs" {
   )
   expect worst_lateness(Timetable.new(given))[0] == [0, 0, 0, 60]
 }
+
+// The Loop is held for 3:00 on one of its runs. It's then promised to the S1, which is on the same
+// platform and leaves 2:00 after each of its arrivals.
+fn held_loop(stops: [Stop], onward_hold: Seconds = 0) -> Timetable {
+  trains = [
+    train("IC", "30", [arriving("2", "0")]),
+    train("Loop", "30", stops),
+    train("S1", "30", [departing("2", "22")]),
+  ]
+
+  promises = [
+    Promise { ..promise("IC", "Loop"), arrives: time("30"), hold_seconds: 180 },
+    Promise { ..promise("Loop", "S1"), hold_seconds: onward_hold },
+  ]
+
+  Timetable.new(at_olten(trains, promises))
+}
+
+test "of two calls that look alike, only the one after the hold is at risk, on every run" {
+  timetable = held_loop([arriving("2", "20"), departing("2", "5"), arriving("2", "20")])
+  expect risks(timetable).map(each => (each.connection.from.stop, each.connection.from.time / 60))
+    == [(2, 20), (2, 20), (2, 50), (2, 50)]
+}
+
+test "a connection's own hold can cover its feeder's lateness, to the second" {
+  stops = [departing("2", "5"), arriving("2", "20")]
+  expect risks(held_loop(stops, onward_hold: 59)).size == 4
+  expect risks(held_loop(stops, onward_hold: 60)).is_empty()
+}
+
+test "lateness is added to every recorded delay, however early or late it is" {
+  delay_seconds: List<Offset> = [-0xffff_ffff, -60, 0, 0xffff_ffff]
+  found = risks(held_loop([departing("2", "5"), Stop { ..arriving("2", "20"), delay_seconds }]))
+  expect (found[0].late, found[0].before.made, found[0].after.made) == (180, 3, 2)
+}

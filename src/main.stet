@@ -16,7 +16,7 @@ type Command =
   | grade(plan: cli.File)  // grade every promised connection
   | transfers(plan: cli.File, station: Text, Filter)  // list the trains that passengers could catch
   | retime(plan: cli.File, train: Text, Move)  // list the gains and losses from moving a train
-  | holds(plan: cli.File)  // list what holding trains for late feeders saves
+  | holds(plan: cli.File)  // list what holding trains for late feeders saves and risks
 
 data Filter {
   from: Text?,  // only for passengers who arrive on this train
@@ -77,7 +77,7 @@ fn list_effects(timetable: Timetable, name: Str, seconds: Offset) -> Text {
 }
 
 fn list_holds(timetable: Timetable) -> Text {
-  report.hold_tables(timetable, holds.benefits(timetable))
+  report.hold_tables(timetable, holds.benefits(timetable), holds.risks(timetable))
 }
 
 fn run(command: Command) {

@@ -141,7 +141,12 @@ test "every row that holds prints matches the model" (world: World) with scenari
     expected += ["station from arrives to path hold needs made grade why"] + benefits + [""]
   }
 
-  expected.push("{saved} saved")
+  risks = world.printed_risks()
+  if not risks.is_empty() {
+    expected += ["at risk:", "station from arrives to path late made grade why"] + risks + [""]
+  }
+
+  expected.push("{saved} saved, {risks.size} at risk")
   with_tool(() => {
     write_file("drawn.json", world.source())
     expect printed("holds drawn.json") == single_spaced(expected)
@@ -409,7 +414,7 @@ fn one_hold() -> plan.Plan {
       ]),
       samples.train("S8", "60", [
         leaving("Olten", "01"),
-        feeding("Zofingen", "09", [0, 20, 60, 61]),
+        Stop { ..feeding("Zofingen", "09", [0, 20, 60, 61]), recovery_seconds: 30 },
       ]),
       samples.train("S28", "60", [leaving("Zofingen", "13")]),
     ],
@@ -499,7 +504,7 @@ test "holds says how long a hold has to be where there's none" with scenarios {
     Olten    IC5     28:00  S8  stairs     0:00   4:40  1/3 > 1/3  broken > broken  too rarely made
     Olten    IC5     28:00  S8  step-free  0:00   4:40  1/3 > 1/3  broken > broken  too rarely made
 
-    0 saved
+    0 saved, 0 at risk
 
     """
   expect_table(given, "holds held.json", expected)
@@ -507,5 +512,103 @@ test "holds says how long a hold has to be where there's none" with scenarios {
 
 test "holds leaves out a table with no rows" with scenarios {
   given = plan.Plan { ..one_hold(), promises: [held("Zofingen", "S8", "S28", 0)] }
-  expect_table(given, "holds held.json", "0 saved\n")
+  expect_table(given, "holds held.json", "0 saved, 0 at risk\n")
+}
+
+test "holds shows what a hold saves, and what it risks at the next stop" with scenarios {
+  expected = """
+    station  from  arrives  to  path       hold  needs  made         grade                 why
+    Olten    IC5     58:00  S8  stairs     2:00   2:00  3/10 > 9/10  broken > comfortable
+    Olten    IC5     58:00  S8  step-free  2:00      -  0/10 > 0/10  broken > broken       shorter than the walk
+
+    at risk:
+    station   from  arrives  to   path       late  made       grade                why
+    Zofingen  S8      09:00  S28  stairs     1:30  4/4 > 3/4  comfortable > tight  often missed
+    Zofingen  S8      09:00  S28  step-free  1:30  4/4 > 3/4  comfortable > tight  often missed
+
+    1 saved, 2 at risk
+
+    """
+  expect_table(one_hold(), "holds held.json", expected)
+}
+
+test "holds takes the longest hold at a stop, even one that helps nobody" with scenarios {
+  expected = """
+    station  from  arrives  to  path       hold  needs  made       grade            why
+    Olten    IC5     58:00  S8  stairs     1:35      -  no data    tight > tight    little time to spare
+    Olten    IC5     58:00  S8  step-free  1:35      -  no data    broken > broken  no path
+    Olten    RE12    58:00  S8  stairs     1:10   1:10  1/3 > 3/3  broken > tight   little time to spare
+    Olten    RE12    58:00  S8  step-free  1:10      -  0/3 > 0/3  broken > broken  no path
+
+    at risk:
+    station   from  arrives  to   path    late  made       grade                 why
+    Zofingen  S8      09:00  S28  stairs  1:35  2/2 > 0/2  comfortable > broken  too rarely made
+    Zofingen  S8      39:00  S28  stairs  1:35  2/2 > 0/2  comfortable > broken  too rarely made
+
+    1 saved, 2 at risk
+
+    """
+  expect_table(two_holds_at_one_stop(), "holds held.json", expected)
+}
+
+test "holds follows a train's lateness down the line, to a stop with no data" with scenarios {
+  ir36 = [
+    Stop { ..leaving("Aarau", "02"), arrives: time("00"), delay_seconds: [0, 100] },
+    Stop {
+      ..leaving("Brugg", "17"),
+      arrives: time("15"),
+      delay_seconds: [0, 30],
+      recovery_seconds: 20,
+    },
+    Stop {
+      ..leaving("Baden", "26"),
+      arrives: time("25"),
+      delay_seconds: [0, 10],
+      recovery_seconds: 30,
+    },
+    Stop { ..feeding("Dietikon", "40"), platform: "2", recovery_seconds: 45 },
+  ]
+
+  given = plan.Plan {
+    criteria: strict,
+    stations: ["Aarau", "Brugg", "Baden", "Dietikon"].map(name => two_platforms(name, [
+      (60, true),
+    ])),
+    trains: [
+      samples.train("IR36", "60", ir36),
+      samples.train("S1", "60", [Stop { ..feeding("Aarau", "59", [0, 200]), departs: time("03") }]),
+      samples.train("S2", "60", [Stop { ..feeding("Brugg", "14", [0, 150]), departs: time("18") }]),
+      samples.train("S3", "60", [Stop { ..leaving("Baden", "28"), platform: "1" }]),
+      samples.train("S4", "60", [Stop { ..leaving("Dietikon", "42"), platform: "1" }]),
+    ],
+    promises: [
+      held("Aarau", "IR36", "S1", 0),
+      held("Aarau", "S1", "IR36", 180),
+      held("Brugg", "S2", "IR36", 60),
+      held("Brugg", "IR36", "S2", 70),
+      held("Baden", "IR36", "S3", 0),
+      held("Dietikon", "IR36", "S4", 0),
+    ],
+  }
+
+  expected = """
+    station  from  arrives  to    path       hold  needs  made       grade                      why
+    Aarau    S1      59:00  IR36  stairs     3:00   1:20  1/2 > 2/2  tight > comfortable
+    Aarau    S1      59:00  IR36  step-free  3:00   1:20  1/2 > 2/2  tight > comfortable
+    Brugg    S2      14:00  IR36  stairs     1:00   0:30  1/2 > 2/2  tight > comfortable
+    Brugg    S2      14:00  IR36  step-free  1:00   0:30  1/2 > 2/2  tight > comfortable
+    Brugg    IR36    15:00  S2    stairs     1:10   0:00  2/2 > 2/2  comfortable > comfortable
+    Brugg    IR36    15:00  S2    step-free  1:10   0:00  2/2 > 2/2  comfortable > comfortable
+
+    at risk:
+    station   from  arrives  to  path       late  made       grade                 why
+    Baden     IR36    25:00  S3  stairs     2:10  2/2 > 0/2  comfortable > broken  too rarely made
+    Baden     IR36    25:00  S3  step-free  2:10  2/2 > 0/2  comfortable > broken  too rarely made
+    Dietikon  IR36    40:00  S4  stairs     1:25  1/1 > 0/1  comfortable > broken  too rarely made
+    Dietikon  IR36    40:00  S4  step-free  1:25  1/1 > 0/1  comfortable > broken  too rarely made
+
+    4 saved, 4 at risk
+
+    """
+  expect_table(given, "holds held.json", expected)
 }

@@ -43,6 +43,7 @@ data Call {
   arrives: Written,
   departs: Written,
   delays: List<Delay>,
+  recovery: Few,
 }
 
 type Calls = List<Call> where 1 <= it.size <= 4
@@ -116,7 +117,12 @@ fn World.station(self, number: Int) -> plan.Station {
 }
 
 fn World.stop(self, call: Call) -> plan.Stop {
-  var stop = plan.Stop { station: "S{call.station}", platform: "P{call.platform}" }
+  var stop = plan.Stop {
+    station: "S{call.station}",
+    platform: "P{call.platform}",
+    recovery_seconds: @seconds(call.recovery),
+  }
+
   if call.kind != :starts {
     stop.arrives = @time(call.arrives)
     for delay in call.delays { stop.delay_seconds.push(@seconds(delay)) }
@@ -148,8 +154,8 @@ fn World.promises(self) -> List<Promise> {
 }
 
 // ## The model
-// One run's arrival, at the `planned` tick of the period.
-data Run { train: Int, call: Call, planned: Int }
+// One run's arrival, at the `planned` tick of the period. `number` is its call's place on the line.
+data Run { train: Int, number: Int, call: Call, planned: Int }
 
 // From an arrival to one call of another train.
 data Route { from: Run, to: Int, onward: Call, hold: Int = 0 }
@@ -160,10 +166,11 @@ fn World.departures(self, train: Int, station: Int) -> List<Call> {
 
 fn World.arrivals(self, train: Int, station: Int) -> List<Run> {
   var runs = List<Run>()
-  for call in @lines[train].calls.filter(call => call.station == station and call.kind != :starts) {
+  for number, call in @lines[train].calls {
+    if call.station != station or call.kind == :starts { continue }
     for planned in 0..period {
       if (planned - call.arrives) % @lines[train].repeat.ticks == 0 {
-        runs.push(Run { train, call, planned })
+        runs.push(Run { train, number, call, planned })
       }
     }
   }
@@ -280,6 +287,21 @@ fn World.needs(self, route: Route, access: Access) -> Int? {
   }
 
   hold
+}
+
+// Takes each hold before the arrival by itself, less all the recovery since, and keeps the worst.
+fn World.late(self, run: Run) -> Int {
+  calls = @lines[run.train].calls
+  var worst = 0
+  for promise in @promises().filter(promise => promise.to == run.train) {
+    for number, call in calls[..run.number] {
+      if call.station != promise.station or call.kind == :ends { continue }
+      worst =
+        max(worst, promise.hold - calls[number + 1..run.number + 1].sum(next => Int(next.recovery)))
+    }
+  }
+
+  worst
 }
 
 fn is_missed(wait: Int, path: Int?, hold: Int, delay: Int) -> Bool {
@@ -407,6 +429,23 @@ pub fn World.printed_benefits(self) -> (List<Text>, Int) {
   }
 
   (lines, saved)
+}
+
+pub fn World.printed_risks(self) -> List<Text> {
+  var lines = List<Text>()
+  for route in @promises().flat_map(promise => @routes(promise)) {
+    late = @late(route.from)
+    var delays = route.from.call.delays.map(delay => Int(delay))
+    if delays.is_empty() { delays.push(0) }
+    for (access, path) in [(Access.stairs, "stairs"), (:step_free, "step-free")] {
+      was = @verdict(route, [0, 0, 0], access, delays)
+      now = @verdict(route, [0, 0, 0], access, delays.map(delay => delay + late))
+      if Int(now.grade) <= Int(was.grade) { continue }
+      lines.push("{@heading(was.label)} {path} {duration(@seconds(late))} {comparison(was, now)}")
+    }
+  }
+
+  lines
 }
 
 pub fn World.written_move(self, ticks: Move) -> Text {

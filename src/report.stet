@@ -5,7 +5,7 @@ import unicode
 import ./clock
 import ./connections { Graded }
 import ./grading { Assessment, Grade, Reason }
-import ./holds { Benefit }
+import ./holds { Benefit, Risk }
 import ./layout { Access }
 import ./retiming { Change, Effects }
 import ./timetable { Arrival, Connection, StationId, Timetable }
@@ -132,11 +132,12 @@ fn comparison_cells(before: Assessment, after: Assessment) -> List<Text> {
   cells + reason_cells(after.reason)
 }
 
-// Lists what the holds do, and then counts the grades that they improve.
-pub fn hold_tables(timetable: Timetable, benefits: [Benefit]) -> Text {
+// Lists what the holds do and what they put at risk, and then counts both.
+pub fn hold_tables(timetable: Timetable, benefits: [Benefit], risks: [Risk]) -> Text {
   var text = ""
   if not benefits.is_empty() { text += "{benefit_table(timetable, benefits)}\n" }
-  text + "{benefits.count(benefit => benefit.is_saved())} saved\n"
+  if not risks.is_empty() { text += "at risk:\n{risk_table(timetable, risks)}\n" }
+  text + "{benefits.count(benefit => benefit.is_saved())} saved, {risks.size} at risk\n"
 }
 
 fn benefit_table(timetable: Timetable, benefits: [Benefit]) -> Text {
@@ -153,6 +154,21 @@ fn benefit_table(timetable: Timetable, benefits: [Benefit]) -> Text {
   }
 
   unicode.format_table(rows, [:left, :left, :right, :left, :left, :right, :right])
+}
+
+fn risk_table(timetable: Timetable, risks: [Risk]) -> Text {
+  var rows: List<List<Text>> = [
+    ["station", "from", "arrives", "to", "path", "late", "made", "grade", "why"],
+  ]
+
+  for risk in risks {
+    var cells = connection_cells(timetable, risk.connection)
+    cells.push(risk.access.label)
+    cells.push(clock.show(risk.late))
+    rows.push(cells + comparison_cells(risk.before, risk.after))
+  }
+
+  unicode.format_table(rows, [:left, :left, :right, :left, :left, :right])
 }
 
 // A comfortable connection gets no cell, so that its line doesn't end in spaces.
