@@ -11,7 +11,8 @@ PLATFORMS = 26
 ALLOWANCE = 20  # How many times as long a command may take for each byte as just reading a plan.
 
 
-# The period is a day, and each of the first `promises` trains is promised the next one.
+# The period is a day, and each of the first `promises` trains is promised the next one,
+# which waits for it.
 def write_plan(trains, every, promises):
     platforms = [str(p) for p in range(PLATFORMS)]
     walkways = [{"from": p, "to": "hall", "seconds": 90, "step_free": True} for p in platforms]
@@ -40,7 +41,7 @@ def write_plan(trains, every, promises):
             for number, stop in enumerate(stops)
         ],
         "promises": [
-            {"station": "Hub", "from": f"T{number}", "to": f"T{number + 1}"}
+            {"station": "Hub", "from": f"T{number}", "to": f"T{number + 1}", "hold_seconds": 60}
             for number in range(promises)
         ],
     }
@@ -87,3 +88,4 @@ for trains, every in [(3000, "1440"), (1000, "120"), (100, "30")]:
     write_plan(trains, every, promises=trains - 1)
     check(4 + 2 * runs * (trains - 1), "grade")
     check(1, "retime", "T1", "--by", "0")
+    check(3 + 2 * runs * (trains - 1), "holds")

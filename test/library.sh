@@ -40,6 +40,9 @@ fn main() {
   Console.print(report.transfer_table(planned, olten, found).lines().last() else "")
   effects = retiming.effects(planned, s8, -90)
   Console.print(report.effects_table(planned, effects).lines().last() else "")
+  benefits = holds.benefits(planned)
+  Console.print("{benefits.map(benefit => benefit.needs else -1)}")
+  Console.print(report.hold_tables(planned, benefits, holds.risks(planned)).lines().last() else "")
 
   _ = plan.from_json("") catch e { Console.print("{e}") }
   _ = timetable.Timetable.new(plan.Plan { ..given, stations: [] }) catch e { Console.print("{e}") }
@@ -53,6 +56,8 @@ diff -b - out <<'END'
 step-free: 2 comfortable, 0 tight, 0 slow, 3 broken
 IC5 58:00 RE12 7 > 12 2:15 11:00 13:00 no path - -
 2 losses, 0 gains
+[15, 15]
+0 saved, 0 at risk
 must be JSON, but is empty
 train "IC5" at "Olten": there's no such station
 END

@@ -33,6 +33,11 @@ def train(number):
     return {"name": f"T{number}", "every": "30", "stops": stops}
 
 
+def save(plan):
+    with open("plan.json", "w") as file:
+        json.dump(plan, file)
+
+
 def run(*arguments):
     command = [os.environ["PROGRAM"], *arguments]
     return subprocess.run(command, check=True, capture_output=True, text=True).stdout.splitlines()
@@ -61,8 +66,7 @@ plan = {
     "trains": [train(number) for number in range(TRAINS)],
     "promises": promises,
 }
-with open("plan.json", "w") as file:
-    json.dump(plan, file)
+save(plan)
 
 counts = "72000 comfortable, 0 tight, 0 slow, 4000 broken"
 expect(run("grade", "plan.json")[-2:], [f"stairs: {counts}", f"step-free: {counts}"])
@@ -71,3 +75,17 @@ expect(len(run("transfers", "plan.json", "S7")), 1 + 2 * STOPS * (STOPS - 1))
 # Four minutes later, T7's passengers have one minute to change, which spoils 18 stops on both runs
 # and both paths. Those who board it have nine, which is enough for the long walk by stairs.
 expect(run("retime", "plan.json", "T7", "--by", "4")[-1], "72 losses, 2 gains")
+expect(run("holds", "plan.json"), ["0 saved, 0 at risk"])
+
+# Each train is now held for ten minutes at its first stop, and makes up two before each of the
+# rest. So it's 8:00, 6:00 and 4:00 late at the next three, which is too late for the trains that it
+# feeds there, on both runs and both paths.
+for promise in promises[:: STOPS - 1]:
+    promise["hold_seconds"] = 600
+for each in plan["trains"]:
+    for stop in each["stops"]:
+        stop["recovery_seconds"] = 120
+save(plan)
+
+# The first of those three has a hold of its own, which covers the lateness.
+expect(run("holds", "plan.json")[-1], f"0 saved, {TRAINS * 2 * 2 * 2} at risk")
