@@ -3,9 +3,9 @@ pub module
 
 import ./clock { Offset, Seconds }
 import ./connections { Graded }
-import ./grading { Assessment, Grade, outranks }
+import ./grading { Assessment, Criteria, Grade, outranks }
 import ./layout { Access }
-import ./timetable { Connection, Timetable, TrainId }
+import ./timetable { Connection, Timetable }
 
 // What a connection's hold does on one path, and how long it would have to be.
 pub data Benefit {
@@ -24,50 +24,41 @@ pub fn Benefit.is_saved(self) -> Bool {
 
 // Lists each connection and path that has a hold or needs one, in the order of `grade_all`.
 pub fn benefits(timetable: Timetable) -> List<Benefit> {
-  claim every connection in timetable.connections {
+  spec grades = connections.grade_all(timetable)
+
+  claim every graded in grades {
     every access: Access {
-      row = benefit(timetable, connection, access)
-      if connection.hold > 0 or (row.needs is some(needs) and needs > 0) { result.has(row) }
+      row = benefit(graded, access, timetable.criteria)
+      if row.connection.hold > 0 or (row.needs is some(needs) and needs > 0) { result.has(row) }
     }
   }
 
   claim every row in result {
-    timetable.connections.has(row.connection)
-      and row == benefit(timetable, row.connection, row.access)
-      and (row.connection.hold > 0 or (row.needs is some(needs) and needs > 0))
+    (row.connection.hold > 0 or (row.needs is some(needs) and needs > 0))
+      and any graded in grades { row == benefit(graded, row.access, timetable.criteria) }
   }
 
-  var found = List<Benefit>()
-  for connection in timetable.connections {
-    for access in Access.all {
-      row = benefit(timetable, connection, access)
-      if connection.hold > 0 or (row.needs else 0) > 0 { found.push(row) }
-    }
-  }
-
-  found
+  connections.grade_all(timetable)
+    .flat_map(graded => Access.all.map(access => benefit(graded, access, timetable.criteria)))
+    .filter(row => row.connection.hold > 0 or (row.needs else 0) > 0)
 }
 
-fn benefit(timetable: Timetable, connection: Connection, access: Access) -> Benefit {
-  spec graded = connections.grade_one(timetable, connection)
+fn benefit(graded: Graded, access: Access, criteria: Criteria) -> Benefit {
+  spec recorded = graded.connection.from.delays
 
-  claim result.connection == connection and result.access == access
+  claim result.connection == graded.connection and result.access == access
   claim result.held == graded.by(access)
-  claim result.unheld
-    == connections.grade_one(timetable, Connection { ..connection, hold: 0 }).by(access)
-  claim grading.is_hold_needed(
-    result.needs, graded.wait, result.held.walk, connection.from.delays, timetable.criteria,
-  )
+  claim result.unheld == grading.assess(graded.wait, result.held.walk, recorded, criteria, hold: 0)
+  claim grading.is_hold_needed(result.needs, graded.wait, result.held.walk, recorded, criteria)
 
-  Connection { station, from, to, hold } = connection
-  wait = timetable.wait(from, to, earliest: 0)
-  walk = timetable.stations[station].walk_time(from, to, access)
+  held = graded.by(access)
+  delays = graded.connection.from.delays
   Benefit {
-    connection,
+    connection: graded.connection,
     access,
-    needs: grading.hold_needed(wait, walk, from.delays, timetable.criteria),
-    unheld: grading.assess(wait, walk, from.delays, timetable.criteria),
-    held: grading.assess(wait, walk, from.delays, timetable.criteria, hold),
+    needs: grading.hold_needed(graded.wait, held.walk, delays, criteria),
+    unheld: grading.assess(graded.wait, held.walk, delays, criteria),
+    held,
   }
 }
 
@@ -83,51 +74,43 @@ pub data Risk {
 
 // Lists the grades that get worse if every hold is used in full, in the order of `grade_all`.
 pub fn risks(timetable: Timetable) -> List<Risk> {
-  // Every grade that the worst case makes worse is listed.
-  claim every connection in timetable.connections {
-    graded = connections.grade_one(timetable, connection)
-    every access: Access {
-      if outranks(graded.grade(access), worst_grade(timetable, graded, access)) {
-        any listed in result { listed.connection == connection and listed.access == access }
-      }
-    }
-  }
+  spec grades = connections.grade_all(timetable)
 
-  // No other is, and each has the grade that `grade_all` gives it and the one that it falls to.
-  claim every listed in result {
-    graded = connections.grade_one(timetable, listed.connection)
-    timetable.connections.has(listed.connection)
-      and listed.late
-        == lateness(timetable, Int(listed.connection.from.train), listed.connection.from.stop)
-      and listed.before.grade() == graded.grade(listed.access)
-      and listed.after.grade() == worst_grade(timetable, graded, listed.access)
-      and outranks(listed.before.grade(), listed.after.grade())
-  }
+  claim are_risks(result, timetable, grades)
 
   lates = worst_lateness(timetable)
   var found = List<Risk>()
-  for connection in timetable.connections {
-    late = lates[Int(connection.from.train)][connection.from.stop]
-    for access in Access.all {
-      row = risk(timetable, connection, access, late)
-      if row.before.grade().is_better_than(row.after.grade()) { found.push(row) }
-    }
+  for i, graded in connections.grade_all(timetable) {
+    invariant are_risks(found, timetable, grades[..i])
+
+    from = graded.connection.from
+    late = lates[Int(from.train)][from.stop]
+    prove every access: Access { is_deserved(timetable, graded, access) }
+    both = [risk(timetable, graded, :stairs, late), risk(timetable, graded, :step_free, late)]
+    found += both.filter(row => row.before.grade().is_better_than(row.after.grade()))
   }
 
   found
 }
 
-fn risk(timetable: Timetable, connection: Connection, access: Access, late: Seconds) -> Risk {
-  Connection { station, from, to, hold } = connection
-  wait = timetable.wait(from, to, earliest: 0)
-  walk = timetable.stations[station].walk_time(from, to, access)
-  delays: [Offset] = if from.delays.is_empty() { [0] } else { from.delays }
+fn risk(timetable: Timetable, graded: Graded, access: Access, late: Seconds) -> Risk {
+  spec from = graded.connection.from
+
+  claim if is_deserved(timetable, graded, access)
+      and late == lateness(timetable, Int(from.train), from.stop) {
+    result.describes(timetable, graded, access)
+  }
+
+  Graded { connection, wait, .. } = graded
+  criteria = timetable.criteria
+  walk = graded.by(access).walk
+  delays: [Offset] = if connection.from.delays.is_empty() { [0] } else { connection.from.delays }
   Risk {
     connection,
     access,
     late,
-    before: grading.assess(wait, walk, delays, timetable.criteria, hold),
-    after: grading.assess(wait, walk, delays.map(delay => delay + late), timetable.criteria, hold),
+    before: grading.assess(wait, walk, delays, criteria, connection.hold),
+    after: grading.assess(wait, walk, delays.map(delay => delay + late), criteria, connection.hold),
   }
 }
 
@@ -135,23 +118,49 @@ fn risk(timetable: Timetable, connection: Connection, access: Access, late: Seco
 fn worst_lateness(timetable: Timetable) -> List<List<Seconds>> {
   claim result.size == timetable.trains.size
   claim every train, stops in result {
-    stops.size == timetable.trains[train].recoveries.size
-      and every stop, late in stops { late == lateness(timetable, train, stop) }
+    every stop, late in stops { late == lateness(timetable, train, stop) }
   }
 
+  holds = longest_holds(timetable)
+  List.filled_by(holds.size, train => follow(timetable, train, holds[train]))
+}
+
+// Returns the longest hold at each stop of each train.
+fn longest_holds(timetable: Timetable) -> List<List<Seconds>> {
+  claim result.size == timetable.trains.size
+  claim are_longest(result, timetable.connections)
+
   var holds = timetable.trains.map(train => List<Seconds>.filled(train.recoveries.size, 0))
-  for connection in timetable.connections {
+  for i, connection in timetable.connections {
+    invariant holds.size == timetable.trains.size
+    invariant are_longest(holds, timetable.connections[..i])
+
     edit longest = holds[Int(connection.to.train)][connection.to.stop]
     longest = max(longest, connection.hold)
   }
 
-  List.filled_by(holds.size, train => follow(holds[train], timetable.trains[train].recoveries))
+  holds
 }
 
-// Follows one train along its stops, given the longest hold and the recovery at each.
-fn follow(holds: [Seconds], recoveries: [Size]) -> List<Seconds> {
+// Follows one train along its stops, given the longest hold at each.
+fn follow(timetable: Timetable, train: Size, holds: [Seconds]) -> List<Seconds> {
+  proved require every stop, hold in holds {
+    hold == longest_hold(timetable.connections, train, stop)
+  }
+
+  claim every stop, late in result { late == lateness(timetable, train, stop) }
+
   var arrivals = List<Seconds>(), left_late: Seconds = 0
-  for stop, recovery in recoveries {
+  for stop, recovery in timetable.trains[train].recoveries {
+    invariant arrivals.size == stop
+    invariant every earlier, late in arrivals { late == lateness(timetable, train, earlier) }
+    invariant left_late
+      == if stop == 0 {
+        0
+      } else {
+        max(arrivals[stop - 1], longest_hold(timetable.connections, train, stop - 1))
+      }
+
     late = max(left_late - recovery, 0)
     arrivals.push(late)
     left_late = max(late, holds[stop])
@@ -160,27 +169,59 @@ fn follow(holds: [Seconds], recoveries: [Size]) -> List<Seconds> {
   arrivals
 }
 
-// A connection's grade in the worst case. The onward train's own lateness plays no part.
-pub spec fn worst_grade(timetable: Timetable, graded: Graded, access: Access) -> Grade {
-  from = graded.connection.from
-  late = lateness(timetable, Int(from.train), from.stop)
-  delays: [Int] = if from.delays.size == 0 {
-    [late]
-  } else {
-    from.delays.map(delay => delay + late)
-  }
+// ## What the worst case means
+// Every grade that the worst case makes worse is listed, and no other is.
+pub spec fn are_risks(listed: [Risk], timetable: Timetable, grades: [Graded]) -> Bool {
+  (every graded in grades {
+    every access: Access {
+      if outranks(graded.grade(access), worst_grade(timetable, graded, access)) {
+        any row in listed { row.describes(timetable, graded, access) }
+      }
+    }
+  })
+    and every row in listed {
+      outranks(row.before.grade(), row.after.grade())
+        and any graded in grades { row.describes(timetable, graded, row.access) }
+    }
+}
 
-  grading.deserved_grade(
+// The row has that connection's grade on that path, and its lateness and grade in the worst case.
+pub spec fn Risk.describes(self, timetable: Timetable, graded: Graded, access: Access) -> Bool {
+  from = graded.connection.from
+  @connection == graded.connection
+    and @access == access
+    and @late == lateness(timetable, Int(from.train), from.stop)
+    and @before.grade() == graded.grade(access)
+    and @after.grade() == worst_grade(timetable, graded, access)
+}
+
+spec fn is_deserved(timetable: Timetable, graded: Graded, access: Access) -> Bool {
+  Connection { from, hold, .. } = graded.connection
+  graded.grade(access) == grading.deserved_grade(
     graded.wait,
     graded.by(access).walk,
-    delays,
+    from.delays,
     timetable.criteria,
-    graded.connection.hold,
+    hold,
   )
+}
+
+// The onward train's own lateness plays no part.
+pub spec fn worst_grade(timetable: Timetable, graded: Graded, access: Access) -> Grade {
+  Connection { from, hold, .. } = graded.connection
+  late = lateness(timetable, Int(from.train), from.stop)
+  delays: [Int] = if from.delays.size == 0 { [late] } else { from.delays.map(each => each + late) }
+  grading.deserved_grade(graded.wait, graded.by(access).walk, delays, timetable.criteria, hold)
 }
 
 // How late a train reaches a stop in the worst case, as README.md defines it.
 pub spec fn lateness(timetable: Timetable, train: Int, stop: Int) -> Int {
+  // Holds don't add up: no train is later than a single one of its own earlier holds.
+  claim result >= 0
+  claim result == 0 or any held in timetable.connections {
+    Int(held.to.train) == train and held.to.stop < stop and result <= held.hold
+  }
+
   recoveries = timetable.trains.get(train)?.recoveries else return 0
   if not 0 < stop < recoveries.size { return 0 }
   arrived = lateness(timetable, train, stop - 1)
@@ -189,11 +230,24 @@ pub spec fn lateness(timetable: Timetable, train: Int, stop: Int) -> Int {
 }
 
 spec fn longest_hold(promised: [Connection], train: Int, stop: Int) -> Int {
+  claim every each in promised {
+    if leaves_from(each, train, stop) { each.hold <= result }
+  }
+
+  claim result == 0
+    or any each in promised { leaves_from(each, train, stop) and each.hold == result }
+
   last = promised.last() else return 0
   earlier = longest_hold(promised[..promised.size - 1], train, stop)
-  if Int(last.to.train) == train and last.to.stop == stop {
-    max(earlier, last.hold)
-  } else {
-    earlier
+  if leaves_from(last, train, stop) { max(earlier, last.hold) } else { earlier }
+}
+
+spec fn leaves_from(connection: Connection, train: Int, stop: Int) -> Bool {
+  Int(connection.to.train) == train and connection.to.stop == stop
+}
+
+spec fn are_longest(holds: [List<Seconds>], promised: [Connection]) -> Bool {
+  every train, stops in holds {
+    every stop, hold in stops { hold == longest_hold(promised, train, stop) }
   }
 }
