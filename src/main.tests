@@ -2,7 +2,7 @@
 import json
 import server/scenarios { CommandResult, run_command, start_command, write_file }
 import ./grading { Criteria }
-import ./model { World }
+import ./model { HeldWorld, World }
 import ./plan { Promise, Stop }
 import ./samples { time }
 
@@ -135,6 +135,15 @@ test "every row that retime prints matches the model" (
 }
 
 test "every row that holds prints matches the model" (world: World) with scenarios {
+  expect_model_holds(world)
+}
+
+test "every row that holds prints matches the model, where holds matter" (busy: HeldWorld)
+    with scenarios {
+  expect_model_holds(busy.world())
+}
+
+fn expect_model_holds(world: World) {
   (benefits, saved) = world.printed_benefits()
   var expected = List<Text>()
   if not benefits.is_empty() {

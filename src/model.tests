@@ -71,6 +71,29 @@ pub data World {
   broken_below: grading.Percent?,
 } where (broken_below else 0) <= min_made
 
+// Few worlds have a hold that changes a grade. So in this one every train runs through both
+// stations and back to the first, most connections can be made, and four promises have holds.
+pub data HeldWorld { base: World, calls: [[Call; 3]; 3], holds: [Extra; 4] }
+
+pub fn HeldWorld.world(self) -> World {
+  var world = World { ..@base, slow_after: 3, slow_for: 4 }
+  world.extras = @holds.map(extra => extra)
+  for train, [first, second, last] in @calls {
+    world.lines[train].calls = [
+      Call { ..first, station: train % 2, kind: :through },
+      Call { ..second, station: 1 - train % 2, kind: :through },
+      Call { ..last, station: train % 2, kind: :ends },
+    ]
+  }
+
+  for edit links in world.links {
+    links.push(Link { from: 0, to: 1, ticks: 1, step_free: true, one_way: false })
+    links.push(Link { from: 1, to: 2, ticks: 1, step_free: false, one_way: false })
+  }
+
+  world
+}
+
 // ## The plan
 fn World.seconds(self, ticks: Int) -> Int { ticks * @scale.tick }
 
@@ -506,6 +529,15 @@ fn verdicts_of(timetable: Timetable, access: Access) -> List<Verdict> {
 
 // ## The comparisons
 test "waits and grades match the model" (world: World, moves: [Move; 3], access: Access) {
+  expect verdicts_of(world.moved(moves), access) == world.verdicts(world.promises(), moves, access)
+}
+
+test "waits and grades match the model, where holds matter" (
+  held: HeldWorld,
+  moves: [Move; 3],
+  access: Access,
+) {
+  world = held.world()
   expect verdicts_of(world.moved(moves), access) == world.verdicts(world.promises(), moves, access)
 }
 
