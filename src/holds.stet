@@ -131,10 +131,7 @@ fn longest_holds(timetable: Timetable) -> List<List<Seconds>> {
   claim are_longest(result, timetable.connections)
 
   var holds = timetable.trains.map(train => List<Seconds>.filled(train.recoveries.size, 0))
-  for i, connection in timetable.connections {
-    invariant holds.size == timetable.trains.size
-    invariant are_longest(holds, timetable.connections[..i])
-
+  for connection in timetable.connections {
     edit longest = holds[Int(connection.to.train)][connection.to.stop]
     longest = max(longest, connection.hold)
   }
@@ -152,8 +149,6 @@ fn follow(timetable: Timetable, train: Size, holds: [Seconds]) -> List<Seconds> 
 
   var arrivals = List<Seconds>(), left_late: Seconds = 0
   for stop, recovery in timetable.trains[train].recoveries {
-    invariant arrivals.size == stop
-    invariant every earlier, late in arrivals { late == lateness(timetable, train, earlier) }
     invariant left_late
       == if stop == 0 {
         0

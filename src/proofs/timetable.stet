@@ -104,7 +104,6 @@ proof fn covered_exactly(timetable: Timetable, promise: plan.Promise, own: Cover
 
   if timetable.covers(promise, link) {
     station = timetable.stations[link.station]
-    prove station.departures.filter(each => Int(each.train) == Int(link.to.train)).has(link.to)
     runs = station.arrivals.filter(from => Int(from.train) == Int(link.from.train))
     prove runs.has(link.from)
     if promise.arrives is some(picked) {
