@@ -50,7 +50,8 @@ There are none.
 - `transfers` lists each departure of a train that leaves the station more than once in a run.
 - The first mistake in a plan stops the run, and nothing is graded. Unknown fields are mistakes, and
   names have to match exactly.
-- A `broken_below_percent` of `null` counts as left out.
+- A `broken_below_percent` of `null` counts as left out. A `hold_seconds` or `recovery_seconds` of
+  `null` is a mistake.
 - A promise is refused if both trains are the same.
 - If a train calls twice at a station, each call has its own lateness in the worst case, and a hold
   there is at the call that departs.

@@ -64,7 +64,7 @@ fn with_promise(fields: Str) -> Promise {
 test "hold_seconds is a whole number from 0, and is 0 if it's left out" {
   expect with_promise("").hold_seconds == 0
   expect with_promise(`, "hold_seconds": 90`).hold_seconds == 90
-  expect with_promise(`, "hold_seconds": ` + each("-1", "1.5", `"1:30"`)) fails json.Error {
+  expect with_promise(`, "hold_seconds": ` + each("-1", "1.5", "null", `"1:30"`)) fails json.Error {
     path: "promises[0].hold_seconds",
     ..,
   }
@@ -78,8 +78,7 @@ fn with_stop(fields: Str) -> Stop {
 test "recovery_seconds is a whole number from 0, and is 0 if it's left out" {
   expect with_stop("").recovery_seconds == 0
   expect with_stop(`, "recovery_seconds": 30`).recovery_seconds == 30
-  expect with_stop(`, "recovery_seconds": ` + each("-1", "1.5", `"0:30"`)) fails json.Error {
-    path: "trains[0].stops[0].recovery_seconds",
-    ..,
-  }
+  expect with_stop(
+    `, "recovery_seconds": ` + each("-1", "1.5", "null", `"0:30"`)
+  ) fails json.Error { path: "trains[0].stops[0].recovery_seconds", .. }
 }
