@@ -1,14 +1,20 @@
 # Notes
 
 ## Open questions
-There are none.
+- **Should a change time count where it's shorter than the walk, or where there's no path?** The
+  ticket says to use `change_seconds` in place of the walk. There that would accept connections that
+  nobody can make, against rules 1, 4, 5 and 8, and SPEC.md. So on such a path the walk still counts,
+  and "no path" stays. With a published 3:00, stairs of 1:30 and a lift of 5:00, the column `walk` has
+  3:00 by stairs and 5:00 step-free. That's so even if the wait covers both, since `made` would
+  otherwise count delays with which the passenger misses the train. If the published time should win,
+  those rules have to change first.
 
 ## Rules that must always hold
 1. A connection shorter than its walking time is never accepted.
 2. Waits are exact in whole seconds, including across the end of the repeating period.
 3. Shifting every train by the same amount leaves all grades unchanged.
 4. A passenger is told the first train that they can reach: none that leaves before they get to the
-   platform, and none later than they need.
+   platform or before the station's change time is up, and none later than they need for those.
 5. A step-free path never includes steps.
 6. Every promised connection is graded, both by stairs and step-free.
 7. A retiming lists every grade that it makes better or worse, and nothing else.
@@ -21,15 +27,19 @@ There are none.
     walk acceptable.
 12. A hold of `needs` meets `min_made_percent`, and no shorter one does.
 13. Every grade that the worst case makes worse is listed as at risk, and no other is.
+14. A connection whose wait is shorter than its station's change time is never accepted, whatever its
+    hold.
+15. A station's change time changes no grade at any other station.
 
 ## Other rules
-- The promised run is the onward train's first departure at or after the arrival. If the walk is too
-  long for it, the connection is broken, however soon the next one leaves.
+- The promised run is the onward train's first departure at or after the arrival. If the walk or the
+  change time is too long for it, the connection is broken, however soon the next one leaves.
 - The waiting limits are on the passenger's wait, from arrival to departure, as the timetable gives
   it. A hold adds nothing to the wait or to the spare time.
 - Slow is worse than tight. So a connection that is both is graded slow, and a retiming that turns
   tight into slow is a loss.
-- Changing on one platform takes no time. `min_spare_seconds` is the margin there.
+- Changing on one platform takes the station's change time, or no time if it has none.
+  `min_spare_seconds` is the margin on top of that.
 - Times are minutes and seconds, never hours. The wait from `"08:00"` to `"09:10"` is 70 seconds.
 - A promise to a train that leaves the station twice in a run, as a loop line does, is refused.
 - A passenger who reaches the platform in the second that the train leaves catches it.
@@ -50,8 +60,9 @@ There are none.
 - `transfers` lists each departure of a train that leaves the station more than once in a run.
 - The first mistake in a plan stops the run, and nothing is graded. Unknown fields are mistakes, and
   names have to match exactly.
-- A `broken_below_percent` of `null` counts as left out. A `hold_seconds` or `recovery_seconds` of
-  `null` is a mistake.
+- A `broken_below_percent` or `change_seconds` of `null` counts as left out. A `hold_seconds` or
+  `recovery_seconds` of `null` is a mistake.
+- A change time may be longer than a train's interval, or than the period.
 - A promise is refused if both trains are the same.
 - If a train calls twice at a station, each call has its own lateness in the worst case, and a hold
   there is at the call that departs.
