@@ -142,6 +142,7 @@ fn station_without_trains(given: plan.Station) -> Station {
     layout: Layout.new(given.platforms.size, places.size, walkways),
     arrivals: [],
     departures: [],
+    change_seconds: given.change_seconds,
   }
 }
 

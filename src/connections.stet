@@ -47,10 +47,10 @@ pub fn grade_one(timetable: Timetable, connection: Connection) -> Graded {
       or (walks.walk_time(from, to, access) is some(walk) and walk <= result.wait)
   }
 
-  // Nor is one that's too rarely made, counting the feeder's own delays against that path's walk.
+  // Nor is one that's too rarely made, counting the feeder's own delays against the time to change.
   claim every access: Access {
     path = result.by(access)
-    walk = walks.walk_time(from, to, access)
+    walk = walks.time_to_change(from, to, access)
     path.samples == from.delays.size
       and path.made == grading.survived(result.wait, walk, from.delays, connection.hold)
       and if path.is_too_rarely_made(timetable.criteria) { result.grade(access) == :broken }
@@ -59,7 +59,7 @@ pub fn grade_one(timetable: Timetable, connection: Connection) -> Graded {
   claim every access: Access {
     result.grade(access) == grading.deserved_grade(
       result.wait,
-      walks.walk_time(from, to, access),
+      walks.time_to_change(from, to, access),
       from.delays,
       timetable.criteria,
       connection.hold,
@@ -76,7 +76,8 @@ pub fn grade_one(timetable: Timetable, connection: Connection) -> Graded {
 }
 
 fn assess(timetable: Timetable, connection: Connection, wait: Size, access: Access) -> Assessment {
-  walk = timetable.stations[connection.station].walk_time(connection.from, connection.to, access)
+  station = timetable.stations[connection.station]
+  walk = station.time_to_change(connection.from, connection.to, access)
   grading.assess(wait, walk, connection.from.delays, timetable.criteria, connection.hold)
 }
 

@@ -78,3 +78,42 @@ test "promises are graded in the plan's order, and one that's given twice is gra
   expect grade_all(Timetable.new(at_olten(trains, promises))).map(graded => graded.wait / 60)
     == [8, 8, 6, 8]
 }
+
+// Grades a change from platform 1 at minute 10, with a long hold.
+fn with_change_time(seconds: Size, platform: Str, departs: Str, delays: [Offset] = []) -> Graded {
+  trains = [
+    train("IC", "60", [plan.Stop { ..arriving("1", "10"), delay_seconds: delays }]),
+    train("S1", "60", [departing(platform, departs)]),
+  ]
+
+  var given = at_olten(trains, [plan.Promise { ..promise("IC", "S1"), hold_seconds: 60 }])
+  given.stations[0].change_seconds = seconds
+  grade_all(Timetable.new(given))[0]
+}
+
+test "a hold doesn't stand in for the change time, even on one platform" {
+  access = each(Access.all)
+  expect with_change_time(240, "1", "13:59", [0]).by(access)
+    == Assessment { reason: :too_short, walk: 240, made: 0, samples: 1 }
+  expect with_change_time(240, "1", "14:00", [0, 60]).by(access)
+    == Assessment { reason: :little_spare, walk: 240, made: 2, samples: 2 }
+}
+
+test "a change time doesn't get a connection accepted that's shorter than its walk" {
+  graded = with_change_time(180, "2", "14:59")
+  expect graded.stairs == Assessment { reason: :all_met, walk: 180, made: 0, samples: 0 }
+  expect graded.step_free == Assessment { reason: :too_short, walk: 300, made: 0, samples: 0 }
+  expect with_change_time(0, "2", "11:59").stairs.reason == :too_short
+}
+
+test "a change time doesn't count a delay as made if it leaves too little time for the walk" {
+  graded = with_change_time(180, "2", "16", [120, 121, 121])
+  expect graded.stairs == Assessment { reason: :all_met, walk: 180, made: 3, samples: 3 }
+  expect graded.step_free == Assessment { reason: :rarely_made, walk: 300, made: 1, samples: 3 }
+}
+
+test "a change time doesn't make a step-free path out of stairs" {
+  graded = with_change_time(240, "3", "16")
+  expect graded.stairs == Assessment { reason: :all_met, walk: 240, made: 0, samples: 0 }
+  expect graded.step_free == Assessment { reason: :no_path, walk: none, made: 0, samples: 0 }
+}

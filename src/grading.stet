@@ -62,7 +62,7 @@ pub table Reason | grade: Grade | message: Str {
 
 pub data Assessment {
   reason: Reason,
-  walk: Size?,    // This is none if there's no path.
+  walk: Size?,    // Or the station's change time, if that's longer. It's none if there's no path.
   made: Size,     // The recorded delays with which the passenger still reaches the train.
   samples: Size,  // All the recorded delays.
 }

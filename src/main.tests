@@ -621,3 +621,157 @@ test "holds follows a train's lateness down the line, to a stop with no data" wi
     """
   expect_table(given, "holds held.json", expected)
 }
+
+// ## Change times
+// The walk between its platforms takes 1:30 by stairs, and 2:30 step-free.
+fn published(name: Str, change_seconds: Size?) -> plan.Station {
+  plan.Station { ..two_platforms(name, [(90, false), (150, true)]), change_seconds }
+}
+
+fn four_minutes_at_aarau(trains: [plan.Train], promises: [Promise]) -> plan.Plan {
+  plan.Plan { criteria: strict, stations: [published("Aarau", 240)], trains, promises }
+}
+
+const ic1_delays: List<Offset> = [0, 0, 0, 10, 20, 30, 45, 60, 90, 150]
+
+test "grade uses the change time on both paths, and on one platform" with scenarios {
+  given = four_minutes_at_aarau(
+    [
+      samples.train("IC1", "60", [feeding("Aarau", "57")]),
+      samples.train("S1", "60", [leaving("Aarau", "00:59")]),
+      samples.train("S2", "60", [leaving("Aarau", "01")]),
+      samples.train("S3", "60", [leaving("Aarau", "02")]),
+      samples.train("S4", "60", [Stop { ..leaving("Aarau", "00"), platform: "1" }]),
+    ],
+    ["S1", "S2", "S3", "S4"].map(onward => held("Aarau", "IC1", onward, 0)),
+  )
+  expected = """
+    station  from  arrives  to  departs  wait  path       walk     made  grade        why
+    Aarau    IC1     57:00  S1    00:59  3:59  stairs     4:00  no data  broken       shorter than the walk
+    Aarau    IC1     57:00  S1    00:59  3:59  step-free  4:00  no data  broken       shorter than the walk
+    Aarau    IC1     57:00  S2    01:00  4:00  stairs     4:00  no data  tight        little time to spare
+    Aarau    IC1     57:00  S2    01:00  4:00  step-free  4:00  no data  tight        little time to spare
+    Aarau    IC1     57:00  S3    02:00  5:00  stairs     4:00  no data  comfortable
+    Aarau    IC1     57:00  S3    02:00  5:00  step-free  4:00  no data  comfortable
+    Aarau    IC1     57:00  S4    00:00  3:00  stairs     4:00  no data  broken       shorter than the walk
+    Aarau    IC1     57:00  S4    00:00  3:00  step-free  4:00  no data  broken       shorter than the walk
+
+    stairs: 1 comfortable, 1 tight, 0 slow, 2 broken
+    step-free: 1 comfortable, 1 tight, 0 slow, 2 broken
+
+    """
+  expect_table(given, "grade change.json", expected)
+}
+
+test "grade counts delays against a change time, at its own station alone" with scenarios {
+  given = plan.Plan {
+    criteria: strict,
+    stations: [published("Aarau", 240), published("Brugg", none), published("Baden", none)],
+    trains: [
+      samples.train("IC1", "60", [
+        Stop { ..feeding("Aarau", "10", ic1_delays), departs: time("11") },
+        Stop { ..feeding("Brugg", "25", ic1_delays), departs: time("26") },
+        feeding("Baden", "35", ic1_delays),
+      ]),
+      samples.train("S1", "60", [leaving("Aarau", "15")]),
+      samples.train("S2", "60", [leaving("Brugg", "30")]),
+      samples.train("S3", "60", [leaving("Baden", "40")]),
+    ],
+    promises: [
+      held("Aarau", "IC1", "S1", 0),
+      held("Brugg", "IC1", "S2", 0),
+      held("Baden", "IC1", "S3", 0),
+    ],
+  }
+
+  source = json.encode(given).replace(`"name":"Baden"`, `"name":"Baden","change_seconds":null`)
+  expect source.count("change_seconds") == 2
+  expected = """
+    station  from  arrives  to  departs  wait  path       walk   made  grade        why
+    Aarau    IC1     10:00  S1    15:00  5:00  stairs     4:00   8/10  tight        often missed
+    Aarau    IC1     10:00  S1    15:00  5:00  step-free  4:00   8/10  tight        often missed
+    Brugg    IC1     25:00  S2    30:00  5:00  stairs     1:30  10/10  comfortable
+    Brugg    IC1     25:00  S2    30:00  5:00  step-free  2:30  10/10  comfortable
+    Baden    IC1     35:00  S3    40:00  5:00  stairs     1:30  10/10  comfortable
+    Baden    IC1     35:00  S3    40:00  5:00  step-free  2:30  10/10  comfortable
+
+    stairs: 2 comfortable, 1 tight, 0 slow, 0 broken
+    step-free: 2 comfortable, 1 tight, 0 slow, 0 broken
+
+    """
+  with_tool(() => {
+    write_file("change.json", source)
+    expect run_command("grade change.json") == CommandResult { stdout: expected }
+  })
+}
+
+test "retime judges by the change time" with scenarios {
+  given = four_minutes_at_aarau(
+    [
+      samples.train("IC1", "60", [feeding("Aarau", "10")]),
+      samples.train("S1", "60", [Stop { ..leaving("Aarau", "15"), arrives: time("11") }]),
+      samples.train("RE2", "60", [leaving("Aarau", "14")]),
+    ],
+    [held("Aarau", "IC1", "S1", 0), held("Aarau", "S1", "RE2", 0)],
+  )
+  expected = """
+    effect  station  from  arrived  to   path       wait         made     grade                 why
+    loss    Aarau    IC1     10:00  S1   stairs     5:00 > 3:30  no data  comfortable > broken  shorter than the walk
+    loss    Aarau    IC1     10:00  S1   step-free  5:00 > 3:30  no data  comfortable > broken  shorter than the walk
+    gain    Aarau    S1      11:00  RE2  stairs     3:00 > 4:30  no data  broken > tight        little time to spare
+    gain    Aarau    S1      11:00  RE2  step-free  3:00 > 4:30  no data  broken > tight        little time to spare
+
+    2 losses, 2 gains
+
+    """
+  expect_table(given, "retime change.json S1 --by -1:30", expected)
+}
+
+test "holds judges what's needed and what's at risk by each station's change time" with scenarios {
+  given = plan.Plan {
+    criteria: strict,
+    stations: [published("Aarau", 240), published("Brugg", 180)],
+    trains: [
+      samples.train("IC1", "60", [feeding("Aarau", "10", ic1_delays)]),
+      samples.train("S1", "60", [
+        leaving("Aarau", "15"),
+        Stop { ..feeding("Brugg", "25", [0, 5, 20, 40]), recovery_seconds: 30 },
+      ]),
+      samples.train("S2", "60", [leaving("Aarau", "13")]),
+      samples.train("S3", "60", [Stop { ..leaving("Brugg", "29"), platform: "1" }]),
+    ],
+    promises: [
+      held("Aarau", "IC1", "S1", 60),
+      held("Aarau", "IC1", "S2", 300),
+      held("Brugg", "S1", "S3", 0),
+    ],
+  }
+
+  expected = """
+    station  from  arrives  to  path       hold  needs  made         grade                why
+    Aarau    IC1     10:00  S1  stairs     1:00   0:30  8/10 > 9/10  tight > comfortable
+    Aarau    IC1     10:00  S1  step-free  1:00   0:30  8/10 > 9/10  tight > comfortable
+    Aarau    IC1     10:00  S2  stairs     5:00      -  0/10 > 0/10  broken > broken      shorter than the walk
+    Aarau    IC1     10:00  S2  step-free  5:00      -  0/10 > 0/10  broken > broken      shorter than the walk
+
+    at risk:
+    station  from  arrives  to  path       late  made       grade                why
+    Brugg    S1      25:00  S3  stairs     0:30  4/4 > 3/4  comfortable > tight  often missed
+    Brugg    S1      25:00  S3  step-free  0:30  4/4 > 3/4  comfortable > tight  often missed
+
+    2 saved, 2 at risk
+
+    """
+  expect_table(given, "holds change.json", expected)
+}
+
+test "a change time that's negative or isn't a number is a mistake in the plan" with scenarios {
+  (written, message) =
+    each(("-1", "must be at least 0, and not too large"), (`"4:00"`, "must be a whole number"))
+  source = json.encode(four_minutes_at_aarau([], []))
+  with_tool(() => {
+    write_file("a.json", source.replace("240", written))
+    expect run_command("grade a.json")
+      == refusal(1, `a.json: "stations[0].change_seconds": ` + message)
+  })
+}

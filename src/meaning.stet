@@ -118,7 +118,10 @@ spec fn Station.is_served_by(self, trains: [plan.Train], period: Period) -> Bool
 }
 
 spec fn Station.has_same_site(self, other: Station) -> Bool {
-  @name == other.name and @platforms == other.platforms and identical(@layout, other.layout)
+  @name == other.name
+    and @platforms == other.platforms
+    and identical(@layout, other.layout)
+    and @change_seconds == other.change_seconds
 }
 
 spec fn are_positions(found: Map<Text, Size>, names: [Text]) -> Bool {
@@ -155,11 +158,12 @@ spec fn are_sites(stations: [Station], given: [plan.Station]) -> Bool {
   stations.size == given.size and every i, station in stations { station.is_site_of(given[i]) }
 }
 
-// The station has the plan's platforms and walkways.
+// The station has the plan's platforms, change time and walkways.
 spec fn Station.is_site_of(self, given: plan.Station) -> Bool {
   places = given.platforms + given.places
   @name == given.name
     and @platforms == given.platforms
+    and @change_seconds == given.change_seconds
     and @layout.walkways.size == given.walkways.size
     and every i, walkway in @layout.walkways {
       written = given.walkways[i]

@@ -19,6 +19,7 @@ pub data Station {
   platforms: List<Text>,
   places: List<Text> = [],  // Where else walkways meet, such as an underpass.
   walkways: List<Walkway> = [],
+  change_seconds: Size? = none,  // The published time to change trains here.
 }
 
 // `step_free` has no default, since a wrong guess would strand someone.

@@ -82,3 +82,17 @@ test "recovery_seconds is a whole number from 0, and is 0 if it's left out" {
     `, "recovery_seconds": ` + each("-1", "1.5", "null", `"0:30"`)
   ) fails json.Error { path: "trains[0].stops[0].recovery_seconds", .. }
 }
+
+fn with_station(fields: Str) -> Station {
+  stations = `"stations": [{"name": "Bern", "platforms": []` + fields + `}]`
+  from_json(`{` + criteria_json + `"trains": [], ` + stations + `}`).stations[0]
+}
+
+test "change_seconds is a whole number from 0, and null counts as left out" {
+  seconds = each(0, 240, 0x1_0000_0000)
+  expect with_station(`, "change_seconds": ` + "{seconds}").change_seconds == seconds
+  expect with_station(each("", `, "change_seconds": null`)).change_seconds is none
+  expect with_station(
+    `, "change_seconds": ` + each("-1", "1.5", "true", `"240"`, `"4:00"`)
+  ) fails json.Error { path: "stations[0].change_seconds", .. }
+}

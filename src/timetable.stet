@@ -32,6 +32,7 @@ pub data Station {
   layout: Layout,
   arrivals: List<Arrival>,
   departures: List<Departure>,
+  change_seconds: Size? = none,
 }
 
 // One run's arrival, so a half-hourly train has two in an hour. They share their recorded delays.
@@ -78,6 +79,22 @@ pub fn Station.walk_time(self, from: Arrival, to: Departure, access: Access) -> 
   claim layout.is_quickest(result, usable, from.platform, to.platform)
 
   @layout.walk_time(from.platform, to.platform, access)
+}
+
+// Returns the time that a passenger needs to change trains, or none if there's no path. That's the
+// station's published time, if it has one, but publishing a time makes no walk quicker.
+pub fn Station.time_to_change(self, from: Arrival, to: Departure, access: Access) -> Size? {
+  spec walked = @walk_time(from, to, access)
+
+  claim result
+    == if walked is some(walk) and @change_seconds is some(published) and walk <= published {
+      @change_seconds
+    } else {
+      walked
+    }
+
+  walk = try @walk_time(from, to, access)
+  max(walk, @change_seconds else walk)
 }
 
 // Returns the time from an arrival to the first run of a departure that leaves at least
