@@ -705,6 +705,24 @@ test "grade counts delays against a change time, at its own station alone" with 
   })
 }
 
+test "transfers gives the first run that leaves once the change time is up" with scenarios {
+  trains = [
+    samples.train("IC1", "60", [feeding("Aarau", "57")]),
+    samples.train("S1", "30", [leaving("Aarau", "00:59")]),
+    samples.train("S2", "30", [leaving("Aarau", "01")]),
+    samples.train("S4", "15", [Stop { ..leaving("Aarau", "00"), platform: "1" }]),
+  ]
+
+  expected = """
+    from  arrives  to  platforms  stairs: walk  departs   wait  step-free: walk  departs   wait
+    IC1     57:00  S1  1 > 2              4:00    30:59  33:59             4:00    30:59  33:59
+    IC1     57:00  S2  1 > 2              4:00    01:00   4:00             4:00    01:00   4:00
+    IC1     57:00  S4  1 > 1              4:00    15:00  18:00             4:00    15:00  18:00
+
+    """
+  expect_table(four_minutes_at_aarau(trains, []), "transfers change.json Aarau", expected)
+}
+
 test "retime judges by the change time" with scenarios {
   given = four_minutes_at_aarau(
     [

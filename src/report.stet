@@ -40,7 +40,7 @@ fn catch_cells(timetable: Timetable, from: Arrival, found: Catch?) -> List<Text>
 }
 
 // A time in the period has a leading zero, as it does in a printed timetable.
-fn time_after(timetable: Timetable, from: Arrival, seconds: Size) -> Text {
+fn time_after(timetable: Timetable, from: Arrival, seconds: Int) -> Text {
   clock.show(timetable.time_after(from, seconds)).pad_start(5, '0')
 }
 

@@ -99,7 +99,7 @@ pub fn Station.time_to_change(self, from: Arrival, to: Departure, access: Access
 
 // Returns the time from an arrival to the first run of a departure that leaves at least
 // `earliest` seconds after it.
-pub fn Timetable.wait(self, from: Arrival, to: Departure, earliest: Size) -> Size {
+pub fn Timetable.wait(self, from: Arrival, to: Departure, earliest: Size) -> Int {
   claim result >= earliest and @leaves_after(from, to, result)
   claim every sooner in earliest..result { not @leaves_after(from, to, sooner) }
 
@@ -116,7 +116,7 @@ pub spec fn Timetable.leaves_after(self, from: Arrival, to: Departure, seconds: 
 }
 
 // Returns the time in the period, such as the time past the hour, this long after an arrival.
-pub fn Timetable.time_after(self, from: Arrival, seconds: Size) -> Seconds {
+pub fn Timetable.time_after(self, from: Arrival, seconds: Int) -> Seconds {
   claim result < @period
   claim clock.happens_at(result, from.time + @trains[from.train].shift + seconds, @period)
 

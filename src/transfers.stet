@@ -4,8 +4,9 @@ pub module
 import ./layout { Access }
 import ./timetable { Arrival, Departure, Station, StationId, Timetable, TrainId }
 
-// The wait runs from the arrival to the run that's caught, so it includes the walk.
-pub data Catch { walk: Size, wait: Size }
+// `walk` is the station's change time, if that's longer. The wait runs from the arrival to the run
+// that's caught, so it includes the walk.
+pub data Catch { walk: Size, wait: Int }
 
 // A Catch is none if there's no path.
 pub data Transfer { from: Arrival, to: Departure, stairs: Catch?, step_free: Catch? }
@@ -20,11 +21,11 @@ pub fn first_catch(
 ) -> Catch? {
   claim is_first_catch(result, timetable, station, from, to, access)
 
-  walk = try station.walk_time(from, to, access)
+  walk = try station.time_to_change(from, to, access)
   Catch { walk, wait: timetable.wait(from, to, earliest: walk) }
 }
 
-// The run that's caught leaves once the passenger is on its platform, and no earlier one does.
+// The run that's caught leaves once the passenger has had time to change, and no earlier one does.
 pub spec fn is_first_catch(
   found: Catch?,
   timetable: Timetable,
@@ -33,7 +34,7 @@ pub spec fn is_first_catch(
   to: Departure,
   access: Access,
 ) -> Bool {
-  found?.walk == station.walk_time(from, to, access)
+  found?.walk == station.time_to_change(from, to, access)
     and if found is some(caught) {
       caught.walk <= caught.wait
         and timetable.leaves_after(from, to, caught.wait)

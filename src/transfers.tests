@@ -60,3 +60,28 @@ test "both departures are listed for a train that leaves the station twice in a 
   expect found.map(transfer => (transfer.to.platform, transfer.stairs?.wait))
     == [(1, 1800), (1, 300), (2, 600)]
 }
+
+// The IC arrives at platform 1 at minute 10, and the S1 leaves at 14, 24 and so on.
+fn with_change_time(seconds: Size, platform: Str) -> Transfer {
+  var given = at_olten([
+    train("IC", "60", [arriving("1", "10")]),
+    train("S1", "10", [departing(platform, "14")]),
+  ])
+  given.stations[0].change_seconds = seconds
+  timetable = Timetable.new(given)
+  at_station(timetable, StationId.at(timetable.stations, 0))[0]
+}
+
+test "a change time never offers a run that leaves before the passenger is on its platform" {
+  found = with_change_time(240, "2")
+  expect found.stairs == Catch { walk: 240, wait: 240 }
+  expect found.step_free == Catch { walk: 300, wait: 840 }
+  expect with_change_time(240, "3").step_free is none
+}
+
+test "a change time may be longer than the period, up to the longest that a plan can give" {
+  expect with_change_time(3841, "1").stairs == Catch { walk: 3841, wait: 4440 }
+
+  longest = 1 << 56
+  expect with_change_time(longest, "1").stairs?.wait == longest + (240 - longest).floor_mod(600)
+}
