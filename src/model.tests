@@ -8,6 +8,7 @@ import ./plan { Interval, Plan, Time }
 import ./retiming { Change }
 import ./timetable { Arrival, Departure, StationId, Timetable, TrainId }
 import ./transfers
+import ./holds
 
 const period = 12
 
@@ -23,6 +24,7 @@ type Few = Int where 0 <= it <= 4
 type Written = Int where 0 <= it <= 30
 pub type Move = Int where -30 <= it <= 30
 type Hold = Int where 0 <= it <= 12
+type ChangeTime = Int where 0 <= it <= 14
 type Delay = Int where -6 <= it <= 6
 pub type Stop = Int where 0 <= it < 2   // One of two stations.
 pub type Which = Int where 0 <= it < 3  // One of three trains, or of three platforms.
@@ -63,6 +65,7 @@ pub data World {
   scale: Scale,
   lines: [Line; 3],
   links: [List<Link>; 2],
+  change_times: [ChangeTime?; 2],
   extras: Extras,
   min_spare: Few,
   min_made: grading.Percent,
@@ -78,6 +81,7 @@ pub data HeldWorld { base: World, calls: [[Call; 3]; 3], holds: [Extra; 4] }
 pub fn HeldWorld.world(self) -> World {
   var world = World { ..@base, slow_after: 3, slow_for: 4 }
   world.extras = @holds.map(extra => extra)
+  for edit published in world.change_times { published = published.map(ticks => ticks % 3) }
   for train, [first, second, last] in @calls {
     world.lines[train].calls = [
       Call { ..first, station: train % 2, kind: :through },
@@ -136,7 +140,13 @@ fn World.station(self, number: Int) -> plan.Station {
     one_way: link.one_way,
   })
 
-  plan.Station { name: "S{number}", platforms: ["P0", "P1", "P2"], places: ["P3", "P4"], walkways }
+  plan.Station {
+    name: "S{number}",
+    platforms: ["P0", "P1", "P2"],
+    places: ["P3", "P4"],
+    walkways,
+    change_seconds: @change_times[number].map(ticks => @seconds(ticks)),
+  }
 }
 
 fn World.stop(self, call: Call) -> plan.Stop {
@@ -219,8 +229,15 @@ fn World.allows(self, promise: Promise) -> Bool {
     and not @routes(promise).is_empty()
 }
 
-// With five places, the quickest path has at most four walkways.
+// The station's change time takes the place of the walk, if the passenger can walk it in that time.
 fn World.walk(self, route: Route, access: Access) -> Int? {
+  on_foot = @quickest_path(route, access)
+  published = @change_times[route.from.call.station] else return on_foot
+  if on_foot is some(ticks) and ticks <= published { published } else { on_foot }
+}
+
+// With five places, the quickest path has at most four walkways.
+fn World.quickest_path(self, route: Route, access: Access) -> Int? {
   var hops = List<(Int, Int, Int)>()
   for link in @links[route.from.call.station].filter(link => link.step_free or access == :stairs) {
     hops.push((link.from, link.to, link.ticks))
@@ -603,6 +620,45 @@ fn verdict_pairs(
 test "a step-free grade is never better than the grade by stairs" (world: World) {
   expect connections.grade_all(world.timetable())
     .all(graded => not graded.grade(:step_free).is_better_than(graded.grade(:stairs)))
+}
+
+// ## Change times
+// These compare the library's answers with and without one, and don't use the model's.
+fn World.publishing(self, station: Stop, ticks: ChangeTime?) -> World {
+  var world = self
+  world.change_times[station] = ticks
+  world
+}
+
+test "a change time improves no grade or count, and no shorter wait is accepted" (
+  held: HeldWorld,
+  station: Stop,
+  ticks: ChangeTime,
+  access: Access,
+) {
+  world = held.world()
+  before = verdicts_of(world.publishing(station, none).timetable(), access)
+  for i, now in verdicts_of(world.publishing(station, ticks).timetable(), access) {
+    expect not now.grade.is_better_than(before[i].grade) and now.made <= before[i].made
+    if now.label.station == station and now.wait < world.seconds(ticks) {
+      expect now.grade == :broken
+    }
+  }
+}
+
+test "a change time changes no answer at another station, even in the worst case" (
+  held: HeldWorld,
+  station: Stop,
+  ticks: ChangeTime,
+) {
+  before = held.world().timetable()
+  after = held.world().publishing(station, ticks).timetable()
+  expect connections.grade_all(after).filter(row => Int(row.connection.station) != station)
+    == connections.grade_all(before).filter(row => Int(row.connection.station) != station)
+  expect holds.benefits(after).filter(row => Int(row.connection.station) != station)
+    == holds.benefits(before).filter(row => Int(row.connection.station) != station)
+  expect holds.risks(after).filter(row => Int(row.connection.station) != station)
+    == holds.risks(before).filter(row => Int(row.connection.station) != station)
 }
 
 // ## Rewriting a plan's times
