@@ -47,13 +47,25 @@ pub fn grade_one(timetable: Timetable, connection: Connection) -> Graded {
       or (walks.walk_time(from, to, access) is some(walk) and walk <= result.wait)
   }
 
+  // Nor is one that's shorter than its station's change time, whatever its hold.
+  claim if walks.change_seconds is some(published) and result.wait < published {
+    every access: Access { result.grade(access) == :broken }
+  }
+
   // Nor is one that's too rarely made, counting the feeder's own delays against the time to change.
   claim every access: Access {
     path = result.by(access)
     walk = walks.time_to_change(from, to, access)
-    path.samples == from.delays.size
+    path.walk == walk
+      and path.samples == from.delays.size
       and path.made == grading.survived(result.wait, walk, from.delays, connection.hold)
       and if path.is_too_rarely_made(timetable.criteria) { result.grade(access) == :broken }
+  }
+
+  // A change time never counts a delay as made if it leaves too little time for the walk itself.
+  claim every access: Access {
+    walk = walks.walk_time(from, to, access)
+    result.by(access).made <= grading.survived(result.wait, walk, from.delays, connection.hold)
   }
 
   claim every access: Access {

@@ -21,6 +21,13 @@ pub fn first_catch(
 ) -> Catch? {
   claim is_first_catch(result, timetable, station, from, to, access)
 
+  // No run is offered that leaves before the passenger gets there, or before the change time is up.
+  claim if result is some(caught) {
+    station.walk_time(from, to, access) is some(on_foot)
+      and on_foot <= caught.wait
+      and (station.change_seconds else 0) <= caught.wait
+  }
+
   walk = try station.time_to_change(from, to, access)
   Catch { walk, wait: timetable.wait(from, to, earliest: walk) }
 }
