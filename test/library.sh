@@ -44,6 +44,11 @@ fn main() {
   Console.print("{benefits.map(benefit => benefit.needs else -1)}")
   Console.print(report.hold_tables(planned, benefits, holds.risks(planned)).lines().last() else "")
 
+  var published = copy given
+  published.stations[1].change_seconds = 241
+  regraded = connections.grade_all(timetable.Timetable.new(published))
+  Console.print("{regraded.map(graded => graded.grade(:stairs))}")
+
   _ = plan.from_json("") catch e { Console.print("{e}") }
   _ = timetable.Timetable.new(plan.Plan { ..given, stations: [] }) catch e { Console.print("{e}") }
 }
@@ -58,6 +63,7 @@ IC5 58:00 RE12 7 > 12 2:15 11:00 13:00 no path - -
 2 losses, 0 gains
 [15, 15]
 0 saved, 0 at risk
+[tight, tight, slow, broken, broken]
 must be JSON, but is empty
 train "IC5" at "Olten": there's no such station
 END

@@ -89,3 +89,18 @@ save(plan)
 
 # The first of those three has a hold of its own, which covers the lateness.
 expect(run("holds", "plan.json")[-1], f"0 saved, {TRAINS * 2 * 2 * 2} at risk")
+
+# Every other station now publishes a change time that's a second longer than the wait. That breaks
+# all 38,000 of their connections, and none at the other stations.
+for each in plan["stations"][::2]:
+    each["change_seconds"] = 301
+save(plan)
+
+counts = "36000 comfortable, 0 tight, 0 slow, 40000 broken"
+expect(run("grade", "plan.json")[-2:], [f"stairs: {counts}", f"step-free: {counts}"])
+expect({line.split()[-1] for line in run("transfers", "plan.json", "S8")[1:]}, {"35:00"})
+expect(run("holds", "plan.json")[-1], f"0 saved, {TRAINS * 2 * 2} at risk")
+
+# Now T7's passengers only have something to lose at 8 stops, and those who board it gain at the 9
+# that have a change time. One of those has the long walk, which still can't be made step-free.
+expect(run("retime", "plan.json", "T7", "--by", "4")[-1], "32 losses, 34 gains")
