@@ -264,37 +264,14 @@ pub proof fn same_calls_give_same_connections(
   claim after.connections == before.connections
 
   prove after.trains == before.trains
-  prove every i, station in before.stations { station.has_same_calls(after.stations[i]) } by {
-    calls_settle_station(station, after.stations[i])
-  }
 
   same_calls_are_covered(
     given.promises, before.stations, after.stations, before.trains, before.period,
   )
-  prove after.links() == before.links()
-  prove every i, connection in before.connections { after.connections[i] == connection } by {
-    prove after.links()[i] == before.links()[i]
-  }
 }
 
 spec fn Station.has_same_calls(self, other: Station) -> Bool {
   @name == other.name and @arrivals == other.arrivals and @departures == other.departures
-}
-
-proof fn calls_settle_station(station: Station, other: Station) {
-  require station.name == other.name
-  require station.calls(:arrival) == other.calls(:arrival)
-  require station.calls(:departure) == other.calls(:departure)
-
-  claim station.has_same_calls(other)
-
-  prove every i, from in station.arrivals { other.arrivals[i] == from } by {
-    prove station.calls(:arrival)[i] == other.calls(:arrival)[i]
-  }
-
-  prove every i, to in station.departures { other.departures[i] == to } by {
-    prove station.calls(:departure)[i] == other.calls(:departure)[i]
-  }
 }
 
 proof fn same_calls_are_covered(
@@ -314,5 +291,4 @@ proof fn same_calls_are_covered(
   same_calls_are_covered(promises[..promises.size - 1], stations, others, trains, period)
   prove stations.find_where(each => each.name == last.station)
     == others.find_where(each => each.name == last.station)
-  prove covered_by(last, stations, trains, period) == covered_by(last, others, trains, period)
 }
