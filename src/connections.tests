@@ -67,7 +67,7 @@ test "every recorded delay counts, however early or late it is" {
   expect graded[0].stairs == Assessment { reason: :all_met, walk: 120, made: 7, samples: 8 }
 }
 
-test "promises are graded in the plan's order, and one that's given twice is graded twice" {
+test "promises are graded in the plan's order, and one that's given twice is graded once" {
   trains = [
     train("IC", "60", [arriving("1", "10")]),
     train("S1", "60", [departing("2", "16")]),
@@ -76,7 +76,7 @@ test "promises are graded in the plan's order, and one that's given twice is gra
 
   promises = ["S2", "S2", "S1", "S2"].map(onward => promise("IC", onward))
   expect grade_all(Timetable.new(at_olten(trains, promises))).map(graded => graded.wait / 60)
-    == [8, 8, 6, 8]
+    == [8, 6]
 }
 
 // Grades a change from platform 1 at minute 10, with a long hold.

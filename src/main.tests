@@ -450,20 +450,18 @@ fn two_holds_at_one_stop() -> plan.Plan {
   }
 }
 
-test "grade counts a hold for its own promise, and never in place of the walk" with scenarios {
+test "grade counts a hold for its own connection, and never in place of the walk" with scenarios {
   var given = one_hold()
   given.promises.insert(1, held("Olten", "IC5", "S8", 0))
   expected = """
     station   from  arrives  to   departs  wait  path       walk  made  grade        why
     Olten     IC5     58:00  S8     01:00  3:00  stairs     2:00  9/10  comfortable
     Olten     IC5     58:00  S8     01:00  3:00  step-free  3:20  0/10  broken       shorter than the walk
-    Olten     IC5     58:00  S8     01:00  3:00  stairs     2:00  3/10  broken       too rarely made
-    Olten     IC5     58:00  S8     01:00  3:00  step-free  3:20  0/10  broken       shorter than the walk
     Zofingen  S8      09:00  S28    13:00  4:00  stairs     1:30   4/4  comfortable
     Zofingen  S8      09:00  S28    13:00  4:00  step-free  1:30   4/4  comfortable
 
-    stairs: 2 comfortable, 0 tight, 0 slow, 1 broken
-    step-free: 1 comfortable, 0 tight, 0 slow, 2 broken
+    stairs: 2 comfortable, 0 tight, 0 slow, 0 broken
+    step-free: 1 comfortable, 0 tight, 0 slow, 1 broken
 
     """
   expect_table(given, "grade held.json", expected)
@@ -792,4 +790,136 @@ test "a change time that's negative or isn't a number is a mistake in the plan" 
     expect run_command("grade a.json")
       == refusal(1, `a.json: "stations[0].change_seconds": ` + message)
   })
+}
+
+// ## Promises that overlap
+fn one_platform(name: Str) -> plan.Station { plan.Station { name, platforms: ["1"] } }
+
+fn calling(station: Str, arrives: Str? = none, departs: Str? = none) -> Stop {
+  Stop {
+    station,
+    platform: "1",
+    arrives: arrives.map(at => time(at)),
+    departs: departs.map(at => time(at)),
+  }
+}
+
+fn picking(promise: Promise, arrives: Str) -> Promise {
+  Promise { ..promise, arrives: time(arrives) }
+}
+
+// All the IC1's arrivals are promised to the S1, and then one of them again, with a hold.
+fn promised_again() -> plan.Plan {
+  plan.Plan {
+    criteria: strict,
+    stations: [one_platform("Aarau")],
+    trains: [
+      samples.train("IC1", "30", [feeding("Aarau", "00", [240])]),
+      samples.train("S1", "30", [calling("Aarau", departs: "03")]),
+    ],
+    promises: [held("Aarau", "IC1", "S1", 0), picking(held("Aarau", "IC1", "S1", 120), "00")],
+  }
+}
+
+test "grade lists a change once, and only that arrival gets its hold" with scenarios {
+  expected = """
+    station  from  arrives  to  departs  wait  path       walk  made  grade        why
+    Aarau    IC1     00:00  S1    03:00  3:00  stairs     0:00   1/1  comfortable
+    Aarau    IC1     00:00  S1    03:00  3:00  step-free  0:00   1/1  comfortable
+    Aarau    IC1     30:00  S1    33:00  3:00  stairs     0:00   0/1  broken       too rarely made
+    Aarau    IC1     30:00  S1    33:00  3:00  step-free  0:00   0/1  broken       too rarely made
+
+    stairs: 1 comfortable, 0 tight, 0 slow, 1 broken
+    step-free: 1 comfortable, 0 tight, 0 slow, 1 broken
+
+    """
+  expect_table(promised_again(), "grade again.json", expected)
+}
+
+test "retime lists no gain for a change that another promise's hold saves" with scenarios {
+  expected = """
+    effect  station  from  arrived  to  path       wait         made       grade                 why
+    gain    Aarau    IC1     30:00  S1  stairs     3:00 > 4:00  0/1 > 1/1  broken > comfortable
+    gain    Aarau    IC1     30:00  S1  step-free  3:00 > 4:00  0/1 > 1/1  broken > comfortable
+
+    0 losses, 2 gains
+
+    """
+  expect_table(promised_again(), "retime again.json S1 --by 1", expected)
+}
+
+test "holds lists a change where it's first promised, with its longest hold" with scenarios {
+  given = plan.Plan {
+    criteria: strict,
+    stations: [one_platform("Aarau"), one_platform("Brugg")],
+    trains: [
+      samples.train("IC1", "30", [feeding("Aarau", "00", [0, 200, 240, 270])]),
+      samples.train("S1", "30", [
+        calling("Aarau", departs: "03"),
+        Stop { ..feeding("Brugg", "59"), recovery_seconds: 20 },
+      ]),
+      samples.train("S2", "60", [calling("Brugg", departs: "00:30")]),
+    ],
+    promises: [
+      picking(held("Aarau", "IC1", "S1", 120), "90"),
+      picking(held("Brugg", "S1", "S2", 0), "59"),
+      held("Aarau", "IC1", "S1", 60),
+      picking(held("Aarau", "IC1", "S1", 30), "00"),
+      picking(held("Brugg", "S1", "S2", 0), "59"),
+    ],
+  }
+
+  expected = """
+    station  from  arrives  to  path       hold  needs  made       grade                 why
+    Aarau    IC1     30:00  S1  stairs     2:00   1:30  1/4 > 4/4  broken > comfortable
+    Aarau    IC1     30:00  S1  step-free  2:00   1:30  1/4 > 4/4  broken > comfortable
+    Aarau    IC1     00:00  S1  stairs     1:00   1:30  1/4 > 3/4  broken > tight        often missed
+    Aarau    IC1     00:00  S1  step-free  1:00   1:30  1/4 > 3/4  broken > tight        often missed
+
+    at risk:
+    station  from  arrives  to  path       late  made       grade                 why
+    Brugg    S1      59:00  S2  stairs     1:40  1/1 > 0/1  comfortable > broken  too rarely made
+    Brugg    S1      59:00  S2  step-free  1:40  1/1 > 0/1  comfortable > broken  too rarely made
+
+    4 saved, 2 at risk
+
+    """
+  expect_table(given, "holds again.json", expected)
+}
+
+test "two calls of a feeder in the same second remain two arrivals" with scenarios {
+  given = plan.Plan {
+    criteria: strict,
+    stations: [two_platforms("Aarau", [(150, true)])],
+    trains: [
+      samples.train("S9", "60", [
+        calling("Aarau", "10", "11"),
+        Stop { ..feeding("Aarau", "70"), platform: "2" },
+      ]),
+      samples.train("S1", "60", [calling("Aarau", departs: "13")]),
+      samples.train("S2", "60", [leaving("Aarau", "15")]),
+    ],
+    promises: [
+      held("Aarau", "S9", "S1", 0),
+      held("Aarau", "S9", "S2", 0),
+      picking(held("Aarau", "S9", "S1", 0), "10"),
+    ],
+  }
+
+  expected = """
+    station  from  arrives  to  departs  wait  path       walk     made  grade        why
+    Aarau    S9      10:00  S1    13:00  3:00  stairs     0:00  no data  comfortable
+    Aarau    S9      10:00  S1    13:00  3:00  step-free  0:00  no data  comfortable
+    Aarau    S9      10:00  S1    13:00  3:00  stairs     2:30  no data  tight        little time to spare
+    Aarau    S9      10:00  S1    13:00  3:00  step-free  2:30  no data  tight        little time to spare
+    Aarau    S9      10:00  S2    15:00  5:00  stairs     2:30  no data  comfortable
+    Aarau    S9      10:00  S2    15:00  5:00  step-free  2:30  no data  comfortable
+    Aarau    S9      10:00  S2    15:00  5:00  stairs     0:00  no data  comfortable
+    Aarau    S9      10:00  S2    15:00  5:00  step-free  0:00  no data  comfortable
+
+    stairs: 3 comfortable, 1 tight, 0 slow, 0 broken
+    step-free: 3 comfortable, 1 tight, 0 slow, 0 broken
+
+    """
+  expect_table(given, "grade again.json", expected)
 }

@@ -85,9 +85,9 @@ test "a promise covers both calls of a feeder that arrives twice in a run, at an
   ]
 
   picked = plan.Promise { ..promise("Loop", "S1"), arrives: time("50") }
-  timetable = Timetable.new(at_olten(trains, [promise("Loop", "S1"), picked]))
+  timetable = Timetable.new(at_olten(trains, [picked, promise("Loop", "S1")]))
   expect timetable.connections.map(each => (each.from.platform, each.from.time / 60))
-    == [(0, 5), (0, 35), (2, 20), (2, 50), (2, 50)]
+    == [(2, 50), (0, 5), (0, 35), (2, 20)]
 }
 
 // The IC arrives at minute 28 of each hour, in a period of two hours.
@@ -138,6 +138,14 @@ test "a hold has to be less than the onward train's interval, whatever the feede
   expect fault_in(plan.Promise { ..promise("IC", "S1"), hold_seconds: each(1800, 3599) }) is none
   expect fault_in(plan.Promise { ..promise("IC", "S1"), hold_seconds: each(3600, 0xffff_ffff) })
     == :hold_too_long(3600)
+}
+
+test "a promise is checked even if an earlier one covers all its arrivals" {
+  var given = promising(promise("IC", "S1"))
+  given.promises.push(plan.Promise { ..promise("IC", "S1"), hold_seconds: 3600 })
+  expect Timetable.new(given) fails Mistake { fault: :hold_too_long(3600), .. }
+  given.promises[1] = plan.Promise { ..promise("IC", "S1"), arrives: time("29") }
+  expect Timetable.new(given) fails Mistake { fault: :no_arrival_at(1740), .. }
 }
 
 test "moving trains moves their times round the period" {
