@@ -49,6 +49,9 @@ fn Fault.message(self) -> Text {
 pub fn Timetable.new(given: Plan) -> Timetable fails Mistake {
   claim if succeeds { result.is_built_from(given) }
 
+  // No change is listed twice, so none can get two grades or be counted twice.
+  claim if succeeds { are_different_changes(result.links()) }
+
   // The walking times don't depend on the trains.
   claim if succeeds {
     every i, station in result.stations {

@@ -209,6 +209,21 @@ pub spec fn Connection.link(self) -> Link {
 
 pub spec fn Timetable.links(self) -> [Link] { @connections.map(each => each.link()) }
 
+// Both are from the same run of one call of a feeder, to the same train. Their holds may differ.
+pub spec fn Link.is_same_change(self, other: Link) -> Bool {
+  @station == other.station
+    and @from.train == other.from.train
+    and @from.stop == other.from.stop
+    and @from.time == other.from.time
+    and @to.train == other.to.train
+}
+
+pub spec fn are_different_changes(links: [Link]) -> Bool {
+  every i, link in links {
+    every earlier in 0..i { not links[earlier].is_same_change(link) }
+  }
+}
+
 pub spec fn covered_by_all(
   promises: [plan.Promise],
   stations: [Station],

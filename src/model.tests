@@ -222,6 +222,18 @@ fn World.routes(self, promise: Promise) -> List<Route> {
     .map(route => Route { ..route, hold: promise.hold })
 }
 
+// Each change is listed where it's first promised, with the longest hold that any promise gives it.
+fn World.changes(self, promises: [Promise]) -> List<Route> {
+  promised = promises.flat_map(promise => @routes(promise))
+  var changes = List<Route>()
+  for route in promised {
+    same = promised.filter(each => each.from == route.from and each.to == route.to)
+    changes.push_unique(same.max_by(each => each.hold) else panic("it has the route itself"))
+  }
+
+  changes
+}
+
 fn World.allows(self, promise: Promise) -> Bool {
   promise.from != promise.to
     and promise.hold < @lines[promise.to].repeat.ticks
@@ -292,9 +304,7 @@ fn World.wait(self, route: Route, moves: [Int], walk: Int) -> Int {
 
 // The verdicts are in the plan's order.
 fn World.verdicts(self, promises: [Promise], moves: [Int], access: Access) -> List<Verdict> {
-  promises
-    .flat_map(promise => @routes(promise))
-    .map(route => @verdict(route, moves, access, route.from.call.delays))
+  @changes(promises).map(route => @verdict(route, moves, access, route.from.call.delays))
 }
 
 fn World.verdict(self, route: Route, moves: [Int], access: Access, delays: [Int]) -> Verdict {
@@ -455,7 +465,7 @@ fn comparison(was: Verdict, now: Verdict) -> Text {
 // Returns the rows that say what the holds do, and how many of them improve.
 pub fn World.printed_benefits(self) -> (List<Text>, Int) {
   var lines = List<Text>(), saved = 0
-  for route in @promises().flat_map(promise => @routes(promise)) {
+  for route in @changes(@promises()) {
     for (access, path) in [(Access.stairs, "stairs"), (:step_free, "step-free")] {
       needs = @needs(route, access)
       if route.hold == 0 and (needs is none or needs == 0) { continue }
@@ -473,7 +483,7 @@ pub fn World.printed_benefits(self) -> (List<Text>, Int) {
 
 pub fn World.printed_risks(self) -> List<Text> {
   var lines = List<Text>()
-  for route in @promises().flat_map(promise => @routes(promise)) {
+  for route in @changes(@promises()) {
     late = @late(route.from)
     var delays = route.from.call.delays.map(delay => Int(delay))
     if delays.is_empty() { delays.push(0) }
@@ -620,6 +630,16 @@ fn verdict_pairs(
 test "a step-free grade is never better than the grade by stairs" (world: World) {
   expect connections.grade_all(world.timetable())
     .all(graded => not graded.grade(:step_free).is_better_than(graded.grade(:stairs)))
+}
+
+test "no grade depends on how often a promise is given, or in what order" (held: HeldWorld) {
+  world = held.world()
+  promises = world.promises()
+  once = connections.grade_all(world.timetable())
+  expect connections.grade_all(Timetable.new(world.plan(promises + promises.reversed()))) == once
+
+  reordered = connections.grade_all(Timetable.new(world.plan(promises.reversed())))
+  expect reordered.size == once.size and once.all(graded => reordered.has(graded))
 }
 
 // ## Change times
