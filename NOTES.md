@@ -16,7 +16,7 @@
 4. A passenger is told the first train that they can reach: none that leaves before they get to the
    platform or before the station's change time is up, and none later than they need for those.
 5. A step-free path never includes steps.
-6. Every promised connection is graded, both by stairs and step-free.
+6. Each promised change is graded exactly once on each path, with the longest hold promised for it.
 7. A retiming lists every grade that it makes better or worse, and nothing else.
 8. A connection that's made with less than `broken_below_percent` of its feeder's recorded delays is
    always broken, on that path. A delay that its hold covers counts as made.
@@ -54,7 +54,7 @@
   changes while its grade doesn't.
 - `transfers` assumes that trains are on time. It lists the next run that can be reached however long
   the wait is, and doesn't list staying on the same line.
-- `grade` lists promises in the plan's order, and one that's given twice is listed twice.
+- `grade` lists promises in the plan's order.
 - If a feeder calls twice at a station, a promise covers both calls. If they arrive in the same
   second, `arrives` picks both.
 - `transfers` lists each departure of a train that leaves the station more than once in a run.

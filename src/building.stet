@@ -98,7 +98,34 @@ pub fn Timetable.new(given: Plan) -> Timetable fails Mistake {
     }
   }
 
+  timetable.connections = one_for_each_change(timetable.connections)
   timetable
+}
+
+// What makes two connections the same change. `stop` tells apart two calls in the same second.
+data Change { station: StationId, feeder: TrainId, stop: Size, time: Seconds, onward: TrainId }
+
+fn Connection.change(self) -> Change {
+  Change {
+    station: @station,
+    feeder: @from.train,
+    stop: @from.stop,
+    time: @from.time,
+    onward: @to.train,
+  }
+}
+
+// Keeps the first connection for each change, and gives it the longest hold that any of them has.
+fn one_for_each_change(promised: [Connection]) -> List<Connection> {
+  claim result.map(each => each.link()) == merged(promised.map(each => each.link()))
+
+  var changes = Map<Change, Connection>()
+  for connection in promised {
+    edit first = changes.get_or_insert(connection.change(), connection)
+    first.hold = max(first.hold, connection.hold)
+  }
+
+  changes.values()
 }
 
 // Maps each name to its position, and fails if one is repeated.

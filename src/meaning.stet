@@ -10,7 +10,7 @@ pub spec fn Timetable.is_built_from(self, given: Plan) -> Bool {
     and are_sites(@stations, given.stations)
     and (every station in @stations { station.is_served_by(given.trains, @period) })
     and covered_by_all(given.promises, @stations, @trains, @period) is some(covered)
-    and @links() == covered.links
+    and @links() == merged(covered.links)
 }
 
 spec fn are_distinct(names: [Text]) -> Bool {
@@ -235,6 +235,35 @@ pub spec fn covered_by_all(
   Covered { links: earlier.links + (try covered_by(last, stations, trains, period)).links }
 }
 
+// Each change stands where it's first promised, and has the longest hold that's promised for it.
+pub spec fn merged(links: [Link]) -> [Link] {
+  first_of_each_change(links).map(link => Link { ..link, hold: longest_hold(links, link) })
+}
+
+spec fn first_of_each_change(links: [Link]) -> [Link] {
+  claim are_different_changes(result)
+  claim every first in result { links.has(first) }
+  claim every link in links {
+    any first in result { first.is_same_change(link) }
+  }
+
+  last = links.last() else return []
+  earlier = first_of_each_change(links[..links.size - 1])
+  if earlier.any(link => link.is_same_change(last)) { earlier } else { earlier + [last] }
+}
+
+spec fn longest_hold(links: [Link], change: Link) -> Int {
+  claim every link in links {
+    if link.is_same_change(change) { link.hold <= result }
+  }
+
+  claim result == 0 or any link in links { link.is_same_change(change) and link.hold == result }
+
+  last = links.last() else return 0
+  earlier = longest_hold(links[..links.size - 1], change)
+  if last.is_same_change(change) { max(earlier, last.hold) } else { earlier }
+}
+
 // No passenger's promise is lost. This is worded from the plan, and apart from `covered_by`.
 pub proof fn no_promise_is_lost(
   given: Plan,
@@ -289,5 +318,5 @@ pub spec fn Timetable.keeps(
     and station.platforms.find(stop.platform) == connection.from.platform
     and connection.from.time == time
     and connection.from.delays == stop.delay_seconds
-    and connection.hold == promise.hold_seconds
+    and connection.hold >= promise.hold_seconds
 }

@@ -48,8 +48,8 @@ pub data Arrival {
 // This stands for all the runs: one leaves at `time`, and the others whole intervals from it.
 pub data Departure { train: TrainId, stop: Size, platform: Size, time: Seconds }
 
-// A promise to the passengers of one arrival. If it's late, the onward train waits for up to
-// `hold`.
+// A change that's promised to the passengers of one arrival, by one promise or several. If the
+// feeder is late, the onward train waits for up to `hold`.
 pub data Connection { station: StationId, from: Arrival, to: Departure, hold: Seconds = 0 }
 
 pub fn Timetable.find_station(self, name: Str) -> StationId? {
