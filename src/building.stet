@@ -117,12 +117,36 @@ fn Connection.change(self) -> Change {
 
 // Keeps the first connection for each change, and gives it the longest hold that any of them has.
 fn one_for_each_change(promised: [Connection]) -> List<Connection> {
-  claim result.map(each => each.link()) == merged(promised.map(each => each.link()))
+  spec links = promised.map(each => each.link())
+
+  claim result.map(each => each.link()) == merged(links)
 
   var changes = Map<Change, Connection>()
-  for connection in promised {
+  for i, connection in promised {
+    invariant every change, first in changes { first.change() == change }
+    invariant changes.values().map(each => each.link()) == merged(links[..i])
+
+    spec before = changes.values()
+    spec at = before.find_where(each => each.change() == connection.change())
     edit first = changes.get_or_insert(connection.change(), connection)
     first.hold = max(first.hold, connection.hold)
+    prove links[..i + 1] == links[..i] + [connection.link()]
+    prove if at is some(n) {
+      changes.values() == before.with_item_at(n, Connection {
+        ..before[n],
+        hold: max(before[n].hold, connection.hold),
+      })
+    } else {
+      changes.values() == before + [connection]
+    }
+
+    prove changes.values().map(each => each.link()) == merged(links[..i] + [connection.link()]) by {
+      if at is some(n) {
+        merged_with_repeated_change(links[..i], connection.link(), n)
+      } else {
+        merged_with_new_change(links[..i], connection.link())
+      }
+    }
   }
 
   changes.values()

@@ -320,3 +320,20 @@ pub spec fn Timetable.keeps(
     and connection.from.delays == stop.delay_seconds
     and connection.hold >= promise.hold_seconds
 }
+
+// No connection counts on a hold that was only promised for another arrival, or another train.
+pub proof fn no_hold_is_made_up(given: Plan, timetable: Timetable, connection: Connection) {
+  require timetable.is_built_from(given), timetable.connections.has(connection)
+
+  claim any promise in given.promises {
+    promise.hold_seconds == connection.hold
+      and promise.station == timetable.stations.get(Int(connection.station))?.name
+      and promise.from == timetable.trains.get(Int(connection.from.train))?.name
+      and promise.to == timetable.trains.get(Int(connection.to.train))?.name
+      and if promise.arrives is some(picked) {
+        clock.happens_at(connection.from.time, picked.seconds, given.period.seconds)
+      }
+  }
+
+  listed_link_has_promise(given, timetable, connection.link())
+}

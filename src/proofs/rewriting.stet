@@ -16,7 +16,7 @@ proof fn counterpart_exists(
   claim any moved in rewritten.connections { is_counterpart(planned, connection, moved, seconds) }
 
   link = connection.link()
-  timetable.link_has_promise(planned, given.promises, link)
+  timetable.listed_link_has_promise(given, planned, link)
   number = given.promises.find_where(promise => planned.covers(promise, link)) else return
   station = rewritten.stations[link.station]
 
@@ -31,13 +31,21 @@ proof fn counterpart_exists(
   ) else return
 
   moved = Link { ..link, from, to }
-  still_covered(given, later, seconds, planned, rewritten, number, link, moved)
+  covered_alike(given, later, seconds, planned, rewritten, number, link, moved)
   timetable.covered_link_is_listed(later, rewritten, later.promises[number], moved)
-  at = rewritten.links().find(moved) else return
+  at = rewritten.links().find_where(each => each.stands_for(moved)) else return
+
+  // Its hold is no longer either, since the promise that gives it is in both plans.
+  listed = rewritten.links()[at]
+  timetable.listed_link_has_promise(later, rewritten, listed)
+  longest = later.promises.find_where(promise => rewritten.covers(promise, listed)) else return
+  held = Link { ..link, hold: listed.hold }
+  covered_alike(given, later, seconds, planned, rewritten, longest, held, listed)
+  timetable.no_promised_hold_is_longer(given, planned, given.promises[longest], link, held)
   prove is_counterpart(planned, connection, rewritten.connections[at], seconds)
 }
 
-proof fn still_covered(
+proof fn covered_alike(
   given: Plan,
   later: Plan,
   seconds: Int,
@@ -49,7 +57,10 @@ proof fn still_covered(
 ) {
   require is_written_later(given, later, seconds)
   require planned.is_built_from(given), rewritten.is_built_from(later)
-  require 0 <= number < given.promises.size, planned.covers(given.promises[number], link)
+  require 0 <= number < given.promises.size, 0 <= link.station < planned.stations.size
+  require planned.stations[link.station].arrivals.has(link.from),
+    planned.stations[link.station].departures.has(link.to),
+    link.from.time < planned.period
   require moved.station == link.station,
     rewritten.stations[link.station].arrivals.has(moved.from),
     rewritten.stations[link.station].departures.has(moved.to)
@@ -59,18 +70,20 @@ proof fn still_covered(
   require moved.from.time == (link.from.time + seconds).floor_mod(planned.period)
 
   claim rewritten.covers(later.promises[number], moved)
+    == planned.covers(given.promises[number], link)
 
   promise = later.promises[number]
   prove every i, station in rewritten.stations { station.name == planned.stations[i].name }
   prove every i, train in rewritten.trains { train.name == planned.trains[i].name }
   if promise.arrives is some(picked) and given.promises[number].arrives is some(before) {
-    pick_is_moved(before.seconds, picked.seconds, seconds, planned.period)
+    pick_is_moved(link.from.time, before.seconds, picked.seconds, seconds, planned.period)
   }
 }
 
-proof fn pick_is_moved(before: Int, after: Int, seconds: Int, period: Period) {
+proof fn pick_is_moved(time: Int, before: Int, after: Int, seconds: Int, period: Period) {
+  require 0 <= time < period
   require before >= 0, after >= 0, clock.happens_at(after, before + seconds, period)
-  claim (before % period + seconds).floor_mod(period) == after % period
+  claim ((time + seconds).floor_mod(period) == after % period) == (time == before % period)
 }
 
 spec fn is_moved(given: Plan, call: Call, moved: Call, seconds: Int, event: Event) -> Bool {
@@ -98,6 +111,8 @@ proof fn call_is_moved(
   claim any moved in rewritten.stations[position].calls(event) {
     is_moved(given, call, moved, seconds, event)
   }
+
+  claim if event is :arrival { call.time < planned.period }
 
   station = planned.stations[position]
   period = planned.period

@@ -122,16 +122,92 @@ pub proof fn covered_link_is_listed(
     given.promises.has(promise),
     timetable.covers(promise, link)
 
-  claim timetable.links().has(link)
+  claim any listed in timetable.links() { listed.stands_for(link) }
 
   promise_has_its_links(
     given.promises, timetable.stations, timetable.trains, timetable.period, promise,
   )
   own = covered_by(promise, timetable.stations, timetable.trains, timetable.period) else return
   covered_exactly(timetable, promise, own, link)
+  all = covered_by_all(given.promises, timetable.stations, timetable.trains, timetable.period)
+    else return
+  firsts = first_of_each_change(all.links)
+  at = firsts.find_where(first => first.is_same_change(link)) else return
+  same_change_has_same_calls(given, timetable, all, firsts[at], link)
+  prove timetable.links()[at].stands_for(link)
 }
 
-pub proof fn link_has_promise(timetable: Timetable, promises: [plan.Promise], link: Link) {
+// It's the same link, though its hold may be longer.
+pub spec fn Link.stands_for(self, link: Link) -> Bool {
+  self == Link { ..link, hold: @hold } and @hold >= link.hold
+}
+
+// Each connection, with its hold, is one that a promise gives.
+pub proof fn listed_link_has_promise(given: Plan, timetable: Timetable, link: Link) {
+  require timetable.is_built_from(given), timetable.links().has(link)
+
+  claim any promise in given.promises { timetable.covers(promise, link) }
+
+  all = covered_by_all(given.promises, timetable.stations, timetable.trains, timetable.period)
+    else return
+  at = timetable.links().find(link) else return
+  first = first_of_each_change(all.links)[at]
+  link_has_promise(timetable, given.promises, first)
+  longest =
+    all.links.first_where(each => each.is_same_change(first) and each.hold == link.hold) else return
+  same_change_has_same_calls(given, timetable, all, first, longest)
+  link_has_promise(timetable, given.promises, longest)
+}
+
+pub proof fn no_promised_hold_is_longer(
+  given: Plan,
+  timetable: Timetable,
+  promise: plan.Promise,
+  listed: Link,
+  link: Link,
+) {
+  require timetable.is_built_from(given), timetable.links().has(listed)
+  require given.promises.has(promise), timetable.covers(promise, link), link.is_same_change(listed)
+
+  claim link.hold <= listed.hold
+
+  covered_link_is_listed(given, timetable, promise, link)
+  prove are_different_changes(timetable.links())
+}
+
+// Links for one change can only differ in their holds.
+proof fn same_change_has_same_calls(
+  given: Plan,
+  timetable: Timetable,
+  all: Covered,
+  one: Link,
+  other: Link,
+) {
+  require timetable.is_built_from(given)
+  require covered_by_all(given.promises, timetable.stations, timetable.trains, timetable.period)
+    == all
+  require all.links.has(one), all.links.has(other), one.is_same_change(other)
+
+  claim one.from == other.from and one.to == other.to
+
+  link_has_promise(timetable, given.promises, one)
+  link_has_promise(timetable, given.promises, other)
+  station = timetable.stations[one.station]
+  prove station.calls(:arrival).has(one.from.call())
+  prove station.calls(:arrival).has(other.from.call())
+  call_has_stop(given.trains, station, timetable.period, :arrival, one.from.call())
+  call_has_stop(given.trains, station, timetable.period, :arrival, other.from.call())
+  prove one.from.call() == other.from.call()
+
+  promise = given.promises.first_where(each => timetable.covers(each, one)) else return
+  promise_has_its_links(
+    given.promises, timetable.stations, timetable.trains, timetable.period, promise,
+  )
+  departures = station.departures.filter(to => Int(to.train) == Int(one.to.train))
+  prove departures.size == 1 and departures.has(one.to) and departures.has(other.to)
+}
+
+proof fn link_has_promise(timetable: Timetable, promises: [plan.Promise], link: Link) {
   require covered_by_all(promises, timetable.stations, timetable.trains, timetable.period)
       is some(all)
     and all.links.has(link)
@@ -243,8 +319,9 @@ proof fn promised_arrival_is_connected(
   own = covered_by(promise, timetable.stations, timetable.trains, timetable.period) else return
   link = Link { ..own.links[0], from }
   prove timetable.covers(promise, link)
-  covered_exactly(timetable, promise, own, link)
-  prove timetable.links().has(link)
+  covered_link_is_listed(given, timetable, promise, link)
+  at = timetable.links().find_where(listed => listed.stands_for(link)) else return
+  prove timetable.keeps(timetable.connections[at], promise, stop, time)
 }
 
 // The connections don't depend on a station's walkways or its change time.
@@ -291,4 +368,38 @@ proof fn same_calls_are_covered(
   same_calls_are_covered(promises[..promises.size - 1], stations, others, trains, period)
   prove stations.find_where(each => each.name == last.station)
     == others.find_where(each => each.name == last.station)
+}
+
+// ## Merging, one link at a time
+proof fn merged_with_new_change(links: [Link], link: Link) {
+  require link.hold >= 0, every listed in merged(links) { not listed.is_same_change(link) }
+
+  claim merged(links + [link]) == merged(links) + [link]
+
+  firsts = first_of_each_change(links)
+  prove (links + [link])[..links.size] == links
+  prove every i, first in firsts {
+    not merged(links)[i].is_same_change(link) and not first.is_same_change(link)
+  }
+
+  prove every each in links { not each.is_same_change(link) }
+  prove first_of_each_change(links + [link]) == firsts + [link]
+  prove every first in firsts {
+    longest_hold(links + [link], first) == longest_hold(links, first)
+  }
+}
+
+proof fn merged_with_repeated_change(links: [Link], link: Link, at: Int) {
+  spec before = merged(links)
+
+  require 0 <= at < before.size, before[at].is_same_change(link)
+
+  claim merged(links + [link])
+    == before.with_item_at(at, Link { ..before[at], hold: max(before[at].hold, link.hold) })
+
+  firsts = first_of_each_change(links)
+  prove (links + [link])[..links.size] == links
+  prove firsts[at].is_same_change(link)
+  prove first_of_each_change(links + [link]) == firsts
+  prove every i, first in firsts { first.is_same_change(link) == (i == at) }
 }
