@@ -923,3 +923,76 @@ test "two calls of a feeder in the same second remain two arrivals" with scenari
     """
   expect_table(given, "grade again.json", expected)
 }
+
+// ## How long a train may stand
+// The IC1 arrives at Aarau, and is promised each of the other trains.
+fn fed_at_aarau(arrives: Str, onward: [plan.Train]) -> plan.Plan {
+  plan.Plan {
+    criteria: strict,
+    stations: [one_platform("Aarau")],
+    trains: [samples.train("IC1", "60", [feeding("Aarau", arrives)])] + onward,
+    promises: onward.map(train => held("Aarau", "IC1", train.name, 0)),
+  }
+}
+
+test "a train that leaves before it arrives is a mistake in the plan" with scenarios {
+  given = fed_at_aarau("06", [samples.train("S1", "60", [calling("Aarau", "10", "09")])])
+  arguments = each("grade a.json", "holds a.json", "retime a.json S1 --by 1")
+  with_tool(() => {
+    write_file("a.json", json.encode(given))
+    expect run_command(arguments) == refusal(
+      1,
+      `a.json: train "S1" at "Aarau": it arrives at 10:00 and departs at 9:00, `
+        + "so it would stand for more than half the period",
+    )
+  })
+}
+
+test "a stand of a second over half the period is a mistake, even with no promise" with scenarios {
+  given = plan.Plan {
+    period: plan.Interval { seconds: 1800 },
+    criteria: strict,
+    stations: [one_platform("Aarau")],
+    trains: [
+      samples.train("IC1", "30", [feeding("Aarau", "06")]),
+      samples.train("S1", "30", [calling("Aarau", "00", "15:01")]),
+    ],
+  }
+
+  with_tool(() => {
+    write_file("a.json", json.encode(given))
+    expect run_command("transfers a.json Aarau") == refusal(
+      1,
+      `a.json: train "S1" at "Aarau": it arrives at 0:00 and departs at 15:01, `
+        + "so it would stand for more than half the period",
+    )
+  })
+}
+
+test "a train may stand for half the period, or for longer as two stops" with scenarios {
+  given = fed_at_aarau("57", [
+    samples.train("S1", "60", [calling("Aarau", "59", "01")]),
+    samples.train("S2", "20", [calling("Aarau", "32", "02")]),
+    samples.train("S3", "60", [calling("Aarau", "03", "03")]),
+    samples.train("S4", "60", [calling("Aarau", "20"), calling("Aarau", departs: "04")]),
+    samples.train("S5", "60", [calling("Aarau", "58", "65")]),
+  ])
+  expected = """
+    station  from  arrives  to  departs  wait  path       walk     made  grade        why
+    Aarau    IC1     57:00  S1    01:00  4:00  stairs     0:00  no data  comfortable
+    Aarau    IC1     57:00  S1    01:00  4:00  step-free  0:00  no data  comfortable
+    Aarau    IC1     57:00  S2    02:00  5:00  stairs     0:00  no data  comfortable
+    Aarau    IC1     57:00  S2    02:00  5:00  step-free  0:00  no data  comfortable
+    Aarau    IC1     57:00  S3    03:00  6:00  stairs     0:00  no data  comfortable
+    Aarau    IC1     57:00  S3    03:00  6:00  step-free  0:00  no data  comfortable
+    Aarau    IC1     57:00  S4    04:00  7:00  stairs     0:00  no data  comfortable
+    Aarau    IC1     57:00  S4    04:00  7:00  step-free  0:00  no data  comfortable
+    Aarau    IC1     57:00  S5    05:00  8:00  stairs     0:00  no data  comfortable
+    Aarau    IC1     57:00  S5    05:00  8:00  step-free  0:00  no data  comfortable
+
+    stairs: 5 comfortable, 0 tight, 0 slow, 0 broken
+    step-free: 5 comfortable, 0 tight, 0 slow, 0 broken
+
+    """
+  expect_table(given, "grade stands.json", expected)
+}
