@@ -52,6 +52,11 @@ pub fn Timetable.new(given: Plan) -> Timetable fails Mistake {
   // No change is listed twice, so none can get two grades or be counted twice.
   claim if succeeds { are_different_changes(result.links()) }
 
+  // A plan with a stop that stands for more than half the period is always refused.
+  claim if succeeds {
+    every train in given.trains { leaves_each_stop_in_time(train.stops, given.period.seconds) }
+  }
+
   // The walking times don't depend on the trains.
   claim if succeeds {
     every i, station in result.stations {

@@ -58,6 +58,33 @@ test "a stop has a known platform and a time" {
     == `train "IC" at "Olten": it has recorded delays, but no arrival`
 }
 
+type Runs = Int where 1 <= it <= 6
+type RunInterval = Int where 1 <= it <= 14_400
+
+// The departure may be written in any period, so its number may be below the arrival's.
+test "a stop is accepted just if it stands for at most half the period, whatever the interval" (
+  interval: RunInterval,
+  runs: Runs,
+  arrives: Seconds,
+  periods_late: u8,
+  drawn: Seconds,
+) {
+  period = interval * runs
+  for stand in [0, period / 2, period / 2 + 1, period - 1, drawn].map(each => each % period) {
+    stop = plan.Stop {
+      station: "Olten",
+      platform: "1",
+      arrives: plan.Time { seconds: arrives },
+      departs: plan.Time { seconds: (arrives + stand) % period + Int(periods_late) * period },
+    }
+
+    stops = [departing("2", "0"), stop, arriving("2", "0")]
+    var given = at_olten([train("S1", clock.show(interval), stops)])
+    given.period.seconds = period
+    expect (mistake_in(given) == "none") == (stand <= period - stand)
+  }
+}
+
 fn promising(promised: plan.Promise) -> Plan {
   trains = [
     train("IC", "30", [arriving("1", "28")]),
