@@ -30,6 +30,7 @@
 14. A connection whose wait is shorter than its station's change time is never accepted, whatever its
     hold.
 15. A station's change time changes no grade at any other station.
+16. A plan with a stop that stands for more than half the period is always refused.
 
 ## Other rules
 - The promised run is the onward train's first departure at or after the arrival. If the walk or the

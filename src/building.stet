@@ -13,6 +13,7 @@ pub type Fault =
   | uneven_interval
   | stop_without_times
   | delays_without_arrival
+  | stand_too_long(arrives: Seconds, departs: Seconds)
   | unknown_train(Text)
   | promise_to_itself
   | no_arrival
@@ -35,6 +36,9 @@ fn Fault.message(self) -> Text {
     :uneven_interval => "its interval doesn't divide the period"
     :stop_without_times => "it neither arrives nor departs"
     :delays_without_arrival => "it has recorded delays, but no arrival"
+    :stand_too_long(arrives, departs) =>
+      "it arrives at {clock.show(arrives)} and departs at {clock.show(departs)}, "
+        + "so it would stand for more than half the period"
     :unknown_train(name) => "there's no train \"{name}\""
     :promise_to_itself => "it needs two different trains"
     :no_arrival => "the feeder doesn't arrive there"
@@ -54,7 +58,9 @@ pub fn Timetable.new(given: Plan) -> Timetable fails Mistake {
 
   // A plan with a stop that stands for more than half the period is always refused.
   claim if succeeds {
-    every train in given.trains { leaves_each_stop_in_time(train.stops, given.period.seconds) }
+    every train in given.trains {
+      every stop in train.stops { is_left_in_time(stop, given.period.seconds) }
+    }
   }
 
   // The walking times don't depend on the trains.
@@ -219,6 +225,10 @@ fn Timetable.add_train(edit self, given: plan.Train, station_positions: Map<Text
     @trains == old @trains + [added] and @period % given.interval.seconds == 0
   }
 
+  claim if succeeds {
+    every stop in given.stops { is_left_in_time(stop, @period) }
+  }
+
   claim @stations.size == (old @stations).size
   claim if succeeds {
     every s, station in @stations {
@@ -265,6 +275,7 @@ fn Station.add_stop(
   period: Period,
 ) {
   claim @has_same_site(old self)
+  claim if succeeds { is_left_in_time(stop, period) }
   claim if succeeds {
     every event: Event {
       @calls(event)
@@ -277,6 +288,13 @@ fn Station.add_stop(
   if stop.arrives is none and stop.departs is none { fail Fault.stop_without_times }
   if stop.arrives is none and not stop.delay_seconds.is_empty() {
     fail Fault.delays_without_arrival
+  }
+
+  // A departure that's mistyped as before its arrival looks like a stand of nearly a period.
+  if stop.arrives is some(arrives)
+      and stop.departs is some(departs)
+      and 2 * clock.wait_for(departs.seconds, period, now: arrives.seconds) > period {
+    fail Fault.stand_too_long(arrives.seconds, departs.seconds)
   }
 
   if stop.arrives is some(arrives) {

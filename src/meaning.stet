@@ -175,14 +175,12 @@ spec fn Station.is_site_of(self, given: plan.Station) -> Bool {
     }
 }
 
-// Wherever a stop has both times, its run leaves within half a period of arriving.
-pub spec fn leaves_each_stop_in_time(stops: [plan.Stop], period: Period) -> Bool {
-  every stop in stops {
-    if stop.arrives is some(arrives) and stop.departs is some(departs) {
-      any stand in 0..=period / 2 {
-        clock.happens_at(arrives.seconds + stand, departs.seconds, period)
-      }
-    }
+// If the stop has both times, its run leaves within half a period of arriving.
+pub spec fn is_left_in_time(stop: plan.Stop, period: Period) -> Bool {
+  arrives = stop.arrives else return true
+  departs = stop.departs else return true
+  any stand in 0..=period / 2 {
+    clock.happens_at(arrives.seconds + stand, departs.seconds, period)
   }
 }
 

@@ -38,6 +38,7 @@ table Repeat | ticks: Int {
 
 type Kind = through | ends | starts
 
+// A plan is refused if a call stands for more than half the period, which timetable.tests tries.
 data Call {
   station: Stop,
   kind: Kind,
@@ -46,7 +47,7 @@ data Call {
   departs: Written,
   delays: List<Delay>,
   recovery: Few,
-}
+} where (departs - arrives).floor_mod(period) <= period / 2
 
 type Calls = List<Call> where 1 <= it.size <= 4
 
@@ -570,11 +571,16 @@ test "waits and grades match the model, where holds matter" (
 
 test "a promise is graded or refused as in the model, whichever arrival it picks" (
   world: World,
-  station: Stop,
-  from: Which,
-  to: Which,
   hold: Hold,
 ) {
+  for station in 0..2 {
+    for from in 0..3 {
+      for to in 0..3 { expect_model_promises(world, station, from, to, hold) }
+    }
+  }
+}
+
+fn expect_model_promises(world: World, station: Int, from: Int, to: Int, hold: Hold) {
   for arrives in [none] + List<Int?>.filled_by(2 * period, ticks => ticks) {
     promise = Promise { station, from, to, arrives, hold }
     timetable = Timetable.new(world.plan([promise])) catch _ {
