@@ -1,5 +1,5 @@
 #!/usr/bin/env python3
-# Checks that with a year of recorded delays, `holds` takes only a few times as long as `grade`.
+# Checks that with a year of recorded delays, no command takes many times as long as `grade`.
 # It compares the processor times of the built program, $PROGRAM, so the machine's speed doesn't
 # matter.
 import json
@@ -44,6 +44,31 @@ def plan_with(draw_delay):
     }
 
 
+# Gives every connection a hold, and makes every feeder late by holding it at an earlier stop.
+def with_holds(plan):
+    plan["stations"].append({"name": "Depot", "platforms": ["1"]})
+    for promise in plan["promises"]:
+        promise["hold_seconds"] = rng.randrange(1, 900)
+    for train in plan["trains"]:
+        train["stops"].insert(0, {"station": "Depot", "platform": "1", "departs": "1430"})
+        hold = {"to": train["name"], "hold_seconds": rng.randrange(1, 900)}
+        plan["promises"].append({"station": "Depot", "from": "Bus", **hold})
+    stop = {"station": "Depot", "platform": "1", "arrives": "1425"}
+    plan["trains"].append({"name": "Bus", "every": "1440", "stops": [stop]})
+    return plan
+
+
+# Promises each arrival by itself, in any order, so that a feeder's connections aren't together.
+def scattered(plan):
+    plan["promises"] = [
+        {**promise, "arrives": str(int(promise["from"][1:]) + 15 * run)}
+        for promise in plan["promises"]
+        for run in range(RUNS)
+    ]
+    rng.shuffle(plan["promises"])
+    return plan
+
+
 def processor_seconds():
     usage = resource.getrusage(resource.RUSAGE_CHILDREN)
     return usage.ru_utime + usage.ru_stime
@@ -57,11 +82,11 @@ def seconds_for(name, *arguments):
 
 
 # Each command has three tries, since a busy machine can slow one down.
-def check(context, plan, *commands):
+def check(context, plan):
     with open("plan.json", "w") as file:
         json.dump(plan, file)
     grading = min(seconds_for("grade") for _ in range(3))
-    for command in commands:
+    for command in ["holds", "retime T1 --by 2", "transfers Hub"]:
         for _ in range(3):
             ratio = seconds_for(*command.split()) / grading
             if ratio <= ALLOWANCE:
@@ -70,5 +95,11 @@ def check(context, plan, *commands):
             raise SystemExit(f"{context}: {command} takes {ratio:.0f} times as long as grade")
 
 
-check("short delays", plan_with(lambda: int(rng.expovariate(1 / 60))), "holds")
-check("spread delays", plan_with(lambda: rng.randrange(3600)), "holds")
+def spread_delay():
+    return rng.randrange(3600)
+
+
+check("holds everywhere", with_holds(plan_with(spread_delay)))
+check("scattered promises", with_holds(scattered(plan_with(spread_delay))))
+check("short delays", plan_with(lambda: int(rng.expovariate(1 / 60))))
+check("spread delays", plan_with(spread_delay))
