@@ -70,14 +70,17 @@ pub data Assessment {
 pub fn Assessment.grade(self) -> Grade { @reason.grade }
 
 // `wait` runs from the arrival to the departure, so it includes the walk. `hold` is how much
-// longer the onward train stays for a late feeder.
+// longer the onward train stays for a late feeder. `late` is added to each of the delays.
 pub fn assess(
   wait: Size,
   walk: Size?,
   delays: [Int],
   criteria: Criteria,
   hold: Seconds = 0,
+  late: Seconds = 0,
 ) -> Assessment {
+  spec delayed = if late == 0 { delays } else { delays.map(delay => delay + late) }
+
   // A connection shorter than its walking time is never accepted, however long the hold.
   claim if result.grade() != :broken { walk is some(time) and time <= wait }
 
@@ -85,8 +88,8 @@ pub fn assess(
   claim if result.is_too_rarely_made(criteria) { result.grade() == :broken }
 
   claim result.walk == walk and result.samples == delays.size
-  claim result.made == survived(wait, walk, delays, hold)
-  claim result.grade() == deserved_grade(wait, walk, delays, criteria, hold)
+  claim result.made == survived(wait, walk, delayed, hold)
+  claim result.grade() == deserved_grade(wait, walk, delayed, criteria, hold)
 
   samples = delays.size
   walk_time = walk else return Assessment { reason: :no_path, walk, made: 0, samples }
@@ -94,7 +97,7 @@ pub fn assess(
 
   // A hold never stands in for the walk.
   longest_delay = if spare < 0 { spare } else { spare + hold }
-  made = delays.count(delay => delay <= longest_delay)
+  made = delays.count(delay => delay <= longest_delay - late)
   reason: Reason = if spare < 0 {
     :too_short
   } else if wait > criteria.broken_after_seconds {
@@ -152,11 +155,22 @@ pub spec fn breaking_percent(criteria: Criteria) -> Int {
 pub fn hold_needed(wait: Size, walk: Size?, delays: [Offset], criteria: Criteria) -> Seconds? {
   claim is_hold_needed(result, wait, walk, delays, criteria)
 
-  walk_time = try walk
-  if wait < walk_time or delays.is_empty() { return none }
+  hold_to_survive(wait, walk, delay_to_survive(delays, criteria))
+}
+
+// Returns the delay, from 0, that a connection has to survive to meet `min_made_percent`. It's none
+// if there are no delays. This sorts them, so call it once for all the connections that share them.
+internal fn delay_to_survive(delays: [Offset], criteria: Criteria) -> Seconds? {
+  if delays.is_empty() { return none }
   enough = (delays.size * criteria.min_made_percent).ceil_div(100)
   if enough == 0 { return 0 }
-  max(nth_smallest(delays, enough) - (wait - walk_time), 0)
+  max(nth_smallest(delays, enough), 0)
+}
+
+internal fn hold_to_survive(wait: Size, walk: Size?, delay: Seconds?) -> Seconds? {
+  spare = wait - try walk
+  if spare < 0 { return none }
+  max((try delay) - spare, 0)
 }
 
 // `n` counts from 1.

@@ -5,7 +5,7 @@ import ./clock { Offset, Seconds }
 import ./connections { Graded }
 import ./grading { Assessment, Criteria, Grade, outranks }
 import ./layout { Access }
-import ./timetable { Connection, Timetable }
+import ./timetable { Arrival, Connection, Timetable, TrainId }
 
 // What a connection's hold does on one path, and how long it would have to be.
 pub data Benefit {
@@ -26,40 +26,84 @@ pub fn Benefit.is_saved(self) -> Bool {
 pub fn benefits(timetable: Timetable) -> List<Benefit> {
   spec grades = connections.grade_all(timetable)
 
-  claim every graded in grades {
-    every access: Access {
-      row = benefit(graded, access, timetable.criteria)
-      if row.connection.hold > 0 or (row.needs is some(needs) and needs > 0) { result.has(row) }
-    }
+  claim are_benefits(result, grades, timetable.criteria)
+
+  criteria = timetable.criteria
+  var stops = Map<(TrainId, Size), RankedDelays>()
+  var found = List<Benefit>()
+  for i, graded in connections.grade_all(timetable) {
+    invariant are_benefits(found, grades[..i], criteria)
+    invariant every _, ranked in stops { ranked.is_for(criteria) }
+
+    Arrival { train, stop, delays, .. } = graded.connection.from
+    ranked = stops.get_or_insert_by((train, stop), () => RankedDelays.new(delays, criteria))
+    both = [
+      benefit(graded, :stairs, criteria, ranked),
+      benefit(graded, :step_free, criteria, ranked),
+    ]
+    found += both.filter(row => row.connection.hold > 0 or (row.needs else 0) > 0)
   }
 
-  claim every row in result {
-    (row.connection.hold > 0 or (row.needs is some(needs) and needs > 0))
-      and any graded in grades { row == benefit(graded, row.access, timetable.criteria) }
-  }
-
-  connections.grade_all(timetable)
-    .flat_map(graded => Access.all.map(access => benefit(graded, access, timetable.criteria)))
-    .filter(row => row.connection.hold > 0 or (row.needs else 0) > 0)
+  found
 }
 
-fn benefit(graded: Graded, access: Access, criteria: Criteria) -> Benefit {
-  spec recorded = graded.connection.from.delays
+// A stop's delays are ranked once, however many connections it feeds.
+data RankedDelays { delays: Frozen<List<Offset>>, to_survive: Seconds? }
 
-  claim result.connection == graded.connection and result.access == access
-  claim result.held == graded.by(access)
-  claim result.unheld == grading.assess(graded.wait, result.held.walk, recorded, criteria, hold: 0)
-  claim grading.is_hold_needed(result.needs, graded.wait, result.held.walk, recorded, criteria)
+fn RankedDelays.new(delays: Frozen<List<Offset>>, criteria: Criteria) -> RankedDelays {
+  RankedDelays { delays, to_survive: grading.delay_to_survive(delays, criteria) }
+}
+
+spec fn RankedDelays.is_for(self, criteria: Criteria) -> Bool {
+  @to_survive == grading.delay_to_survive(@delays, criteria)
+}
+
+fn benefit(graded: Graded, access: Access, criteria: Criteria, ranked: RankedDelays) -> Benefit {
+  // This is quick to test, since all of a stop's arrivals share one list.
+  require ranked.delays == graded.connection.from.delays
+  proved require ranked.is_for(criteria)
+
+  claim result.describes(graded, access, criteria)
 
   held = graded.by(access)
-  delays = graded.connection.from.delays
   Benefit {
     connection: graded.connection,
     access,
-    needs: grading.hold_needed(graded.wait, held.walk, delays, criteria),
-    unheld: grading.assess(graded.wait, held.walk, delays, criteria),
+    needs: grading.hold_to_survive(graded.wait, held.walk, ranked.to_survive),
+    unheld: grading.assess(graded.wait, held.walk, ranked.delays, criteria),
     held,
   }
+}
+
+// Each connection and path that has a hold or needs one is listed, and no other is.
+pub spec fn are_benefits(listed: [Benefit], grades: [Graded], criteria: Criteria) -> Bool {
+  (every graded in grades {
+    every access: Access {
+      if has_or_needs_hold(graded, access, criteria) {
+        any row in listed { row.describes(graded, access, criteria) }
+      }
+    }
+  })
+    and every row in listed {
+      (row.connection.hold > 0 or (row.needs is some(needs) and needs > 0))
+        and any graded in grades { row.describes(graded, row.access, criteria) }
+    }
+}
+
+spec fn has_or_needs_hold(graded: Graded, access: Access, criteria: Criteria) -> Bool {
+  Connection { from, hold, .. } = graded.connection
+  hold > 0
+    or (grading.hold_needed(graded.wait, graded.by(access).walk, from.delays, criteria) else 0) > 0
+}
+
+// The row has that connection's counts and grades on that path, and the hold that it needs.
+pub spec fn Benefit.describes(self, graded: Graded, access: Access, criteria: Criteria) -> Bool {
+  delays = graded.connection.from.delays
+  @connection == graded.connection
+    and @access == access
+    and @held == graded.by(access)
+    and @unheld == grading.assess(graded.wait, @held.walk, delays, criteria, hold: 0)
+    and grading.is_hold_needed(@needs, graded.wait, @held.walk, delays, criteria)
 }
 
 // ## The worst case
@@ -86,6 +130,7 @@ pub fn risks(timetable: Timetable) -> List<Risk> {
     from = graded.connection.from
     late = lates[Int(from.train)][from.stop]
     prove every access: Access { is_deserved(timetable, graded, access) }
+    if late == 0 { continue }
     both = [risk(timetable, graded, :stairs, late), risk(timetable, graded, :step_free, late)]
     found += both.filter(row => row.before.grade().is_better_than(row.after.grade()))
   }
@@ -110,7 +155,7 @@ fn risk(timetable: Timetable, graded: Graded, access: Access, late: Seconds) -> 
     access,
     late,
     before: grading.assess(wait, walk, delays, criteria, connection.hold),
-    after: grading.assess(wait, walk, delays.map(delay => delay + late), criteria, connection.hold),
+    after: grading.assess(wait, walk, delays, criteria, connection.hold, late),
   }
 }
 

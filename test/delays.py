@@ -1,7 +1,7 @@
 #!/usr/bin/env python3
 # Checks that with a year of recorded delays, no command takes many times as long as `grade`.
 # It compares the processor times of the built program, $PROGRAM, so the machine's speed doesn't
-# matter.
+# matter. It takes ten times as long on the build that `stet test` makes without --thorough.
 import json
 import os
 import random
