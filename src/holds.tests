@@ -79,3 +79,26 @@ test "lateness is added to every recorded delay, however early or late it is" {
   found = risks(held_loop([departing("2", "5"), Stop { ..arriving("2", "20"), delay_seconds }]))
   expect (found[0].late, found[0].before.made, found[0].after.made) == (180, 3, 2)
 }
+
+// The S1 is held for 2:00 at Olten, leaves at 03 and reaches B at 10, where the S2 leaves at 11:30.
+test "lateness follows the written order of the stops, whatever their times" {
+  from_olten = departing("1", "3")
+  to_b = Stop { ..arriving("1", "10"), station: "B" }
+  var given = at_olten(
+    [
+      train("S1", "60", [from_olten, to_b]),
+      train("IC", "60", [arriving("1", "0")]),
+      train("S2", "60", [Stop { ..departing("1", "11:30"), station: "B" }]),
+    ],
+    [
+      Promise { ..promise("IC", "S1"), hold_seconds: 120 },
+      Promise { ..promise("S1", "S2"), station: "B" },
+    ],
+  )
+  given.stations.push(plan.Station { name: "B", platforms: ["1"] })
+  expect risks(Timetable.new(given)).size == 2
+
+  // This is a run of 53 minutes from B, so the hold comes after the connection.
+  given.trains[0].stops = [to_b, from_olten]
+  expect risks(Timetable.new(given)).is_empty()
+}

@@ -25,7 +25,8 @@ pub data Station {
 // `step_free` has no default, since a wrong guess would strand someone.
 pub data Walkway { from: Text, to: Text, seconds: Seconds, step_free: Bool, one_way: Bool = false }
 
-// One line in one direction. Its stops give the times of any one run.
+// One line in one direction. Its stops give the times of any one run. They must be in running
+// order, which isn't checked.
 pub data Train { name: Text, interval: Interval, stops: List<Stop> }
 
 pub data Stop {
