@@ -8,6 +8,8 @@ import ./grading { Criteria }
 import ./layout { Access, Layout }
 import ./plan { Plan }
 
+// An id is good only for the timetable that gave it, and for those retimed or shifted from that
+// one. Only its range is checked.
 pub type StationId = index of Timetable.stations
 pub type TrainId = index of Timetable.trains
 

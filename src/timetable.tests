@@ -189,3 +189,12 @@ test "moving trains moves their times round the period" {
   onward_earlier = timetable.retimed(to.train, -301)
   expect (onward_earlier.time_after(from, 0), onward_earlier.wait(from, to, 0)) == (58 * 60, 3599)
 }
+
+test "an id is good for the timetables that are retimed or shifted from the one that gave it" {
+  timetable = Timetable.new(promising(promise("IC", "S1")))
+  name = each("IC", "S1", "Loop")
+  id = timetable.find_train(name) else panic("it's in the plan")
+  moved = timetable.shifted(150).retimed(id, -90)
+  expect moved.find_train(name) == id and moved.trains[id].shift == 60
+  expect moved.find_station("Olten") == timetable.find_station("Olten")
+}
