@@ -1,13 +1,7 @@
 # Notes
 
 ## Open questions
-- **Should a change time count where it's shorter than the walk, or where there's no path?** The
-  ticket says to use `change_seconds` in place of the walk. There that would accept connections that
-  nobody can make, against rules 1, 4, 5 and 8, and SPEC.md. So on such a path the walk still counts,
-  and "no path" stays. With a published 3:00, stairs of 1:30 and a lift of 5:00, the column `walk` has
-  3:00 by stairs and 5:00 step-free. That's so even if the wait covers both, since `made` would
-  otherwise count delays with which the passenger misses the train. If the published time should win,
-  those rules have to change first.
+None.
 
 ## Rules that must always hold
 1. A connection shorter than its walking time is never accepted.
@@ -31,6 +25,7 @@
     hold.
 15. A station's change time changes no grade at any other station.
 16. A plan with a stop that stands for more than half the period is always refused.
+17. A change time never shortens a walk, and never makes a path.
 
 ## Other rules
 - The promised run is the onward train's first departure at or after the arrival. If the walk or the

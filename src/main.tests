@@ -703,6 +703,38 @@ test "grade counts delays against a change time, at its own station alone" with 
   })
 }
 
+test "a change time never shortens a walk, and never makes a path" with scenarios {
+  var aarau = two_platforms("Aarau", [(90, false), (300, true)])
+  aarau.platforms.push("3")
+  aarau.change_seconds = 180
+  given = plan.Plan {
+    criteria: strict,
+    stations: [aarau],
+    trains: [
+      samples.train("IC1", "60", [feeding("Aarau", "00")]),
+      samples.train("S1", "60", [leaving("Aarau", "04")]),
+      samples.train("S2", "60", [leaving("Aarau", "05:30")]),
+      samples.train("S3", "60", [Stop { ..leaving("Aarau", "06"), platform: "3" }]),
+    ],
+    promises: ["S1", "S2", "S3"].map(onward => held("Aarau", "IC1", onward, 0)),
+  }
+
+  expected = """
+    station  from  arrives  to  departs  wait  path       walk     made  grade        why
+    Aarau    IC1     00:00  S1    04:00  4:00  stairs     3:00  no data  comfortable
+    Aarau    IC1     00:00  S1    04:00  4:00  step-free  5:00  no data  broken       shorter than the walk
+    Aarau    IC1     00:00  S2    05:30  5:30  stairs     3:00  no data  comfortable
+    Aarau    IC1     00:00  S2    05:30  5:30  step-free  5:00  no data  tight        little time to spare
+    Aarau    IC1     00:00  S3    06:00  6:00  stairs        -  no data  broken       no path
+    Aarau    IC1     00:00  S3    06:00  6:00  step-free     -  no data  broken       no path
+
+    stairs: 2 comfortable, 0 tight, 0 slow, 1 broken
+    step-free: 0 comfortable, 1 tight, 0 slow, 2 broken
+
+    """
+  expect_table(given, "grade change.json", expected)
+}
+
 test "transfers gives the first run that leaves once the change time is up" with scenarios {
   trains = [
     samples.train("IC1", "60", [feeding("Aarau", "57")]),
