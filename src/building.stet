@@ -81,12 +81,7 @@ pub fn Timetable.new(given: Plan) -> Timetable fails Mistake {
     connections: [],
   }
 
-  spec bare = timetable.stations
   for i, train in given.trains {
-    invariant timetable.stations.size == bare.size
-      and every s, station in timetable.stations { station.has_same_site(bare[s]) }
-    invariant timetable.period == given.period.seconds and timetable.criteria == given.criteria
-    invariant timetable.connections.is_empty()
     invariant are_trains(timetable.trains, given.trains[..i], timetable.period)
     invariant are_sites(timetable.stations, given.stations)
     invariant every station in timetable.stations {
@@ -98,7 +93,6 @@ pub fn Timetable.new(given: Plan) -> Timetable fails Mistake {
 
   spec served = timetable
   for i, promise in given.promises {
-    invariant identical(timetable, Timetable { ..served, connections: timetable.connections })
     invariant covered_by_all(given.promises[..i], served.stations, served.trains, served.period)
         is some(covered)
       and timetable.links() == covered.links
@@ -141,7 +135,6 @@ fn one_for_each_change(promised: [Connection]) -> List<Connection> {
     spec at = before.find_where(each => each.change() == connection.change())
     edit first = changes.get_or_insert(connection.change(), connection)
     first.hold = max(first.hold, connection.hold)
-    prove links[..i + 1] == links[..i] + [connection.link()]
     prove if at is some(n) {
       changes.values() == before.with_item_at(n, Connection {
         ..before[n],

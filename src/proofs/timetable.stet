@@ -155,7 +155,6 @@ pub proof fn listed_link_has_promise(given: Plan, timetable: Timetable, link: Li
   link_has_promise(timetable, given.promises, first)
   longest =
     all.links.first_where(each => each.is_same_change(first) and each.hold == link.hold) else return
-  same_change_has_same_calls(given, timetable, all, first, longest)
   link_has_promise(timetable, given.promises, longest)
 }
 
@@ -172,7 +171,6 @@ pub proof fn no_promised_hold_is_longer(
   claim link.hold <= listed.hold
 
   covered_link_is_listed(given, timetable, promise, link)
-  prove are_different_changes(timetable.links())
 }
 
 // Links for one change can only differ in their holds.
@@ -318,10 +316,7 @@ proof fn promised_arrival_is_connected(
   prove timetable.trains.find_where(each => each.name == promise.from) == train
   own = covered_by(promise, timetable.stations, timetable.trains, timetable.period) else return
   link = Link { ..own.links[0], from }
-  prove timetable.covers(promise, link)
   covered_link_is_listed(given, timetable, promise, link)
-  at = timetable.links().find_where(listed => listed.stands_for(link)) else return
-  prove timetable.keeps(timetable.connections[at], promise, stop, time)
 }
 
 // The connections don't depend on a station's walkways or its change time.
@@ -378,15 +373,9 @@ proof fn merged_with_new_change(links: [Link], link: Link) {
 
   firsts = first_of_each_change(links)
   prove (links + [link])[..links.size] == links
-  prove every i, first in firsts {
-    not merged(links)[i].is_same_change(link) and not first.is_same_change(link)
-  }
 
   prove every each in links { not each.is_same_change(link) }
   prove first_of_each_change(links + [link]) == firsts + [link]
-  prove every first in firsts {
-    longest_hold(links + [link], first) == longest_hold(links, first)
-  }
 }
 
 proof fn merged_with_repeated_change(links: [Link], link: Link, at: Int) {
