@@ -132,25 +132,9 @@ fn one_for_each_change(promised: [Connection]) -> List<Connection> {
     invariant changes.values().map(each => each.link()) == merged(links[..i])
 
     spec before = changes.values()
-    spec at = before.find_where(each => each.change() == connection.change())
     edit first = changes.get_or_insert(connection.change(), connection)
     first.hold = max(first.hold, connection.hold)
-    prove if at is some(n) {
-      changes.values() == before.with_item_at(n, Connection {
-        ..before[n],
-        hold: max(before[n].hold, connection.hold),
-      })
-    } else {
-      changes.values() == before + [connection]
-    }
-
-    prove changes.values().map(each => each.link()) == merged(links[..i] + [connection.link()]) by {
-      if at is some(n) {
-        merged_with_repeated_change(links[..i], connection.link(), n)
-      } else {
-        merged_with_new_change(links[..i], connection.link())
-      }
-    }
+    proof merge_one_more(links[..i], connection, before, changes.values())
   }
 
   changes.values()

@@ -366,6 +366,32 @@ proof fn same_calls_are_covered(
 }
 
 // ## Merging, one link at a time
+// One pass of the loop in `one_for_each_change`.
+proof fn merge_one_more(
+  links: [Link],
+  next: Connection,
+  before: [Connection],
+  after: [Connection],
+) {
+  spec found = before.find_where(each => each.change() == next.change())
+
+  require before.map(each => each.link()) == merged(links)
+  require if found is some(at) {
+    after
+      == before.with_item_at(at, Connection { ..before[at], hold: max(before[at].hold, next.hold) })
+  } else {
+    after == before + [next]
+  }
+
+  claim after.map(each => each.link()) == merged(links + [next.link()])
+
+  if found is some(at) {
+    merged_with_repeated_change(links, next.link(), at)
+  } else {
+    merged_with_new_change(links, next.link())
+  }
+}
+
 proof fn merged_with_new_change(links: [Link], link: Link) {
   require link.hold >= 0, every listed in merged(links) { not listed.is_same_change(link) }
 
@@ -373,7 +399,6 @@ proof fn merged_with_new_change(links: [Link], link: Link) {
 
   firsts = first_of_each_change(links)
   prove (links + [link])[..links.size] == links
-
   prove every each in links { not each.is_same_change(link) }
   prove first_of_each_change(links + [link]) == firsts + [link]
 }
