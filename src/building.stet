@@ -83,6 +83,8 @@ pub fn Timetable.new(given: Plan) -> Timetable fails Mistake {
 
   for i, train in given.trains {
     invariant are_trains(timetable.trains, given.trains[..i], timetable.period)
+
+    // Adding a train changes a station's calls, and nothing else about it.
     invariant are_sites(timetable.stations, given.stations)
     invariant every station in timetable.stations {
       station.is_served_by(given.trains[..i], timetable.period)
