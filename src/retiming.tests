@@ -1,16 +1,15 @@
-import ./plan
-import ./samples { arriving, at_olten, departing, promise, time, train }
+import ./samples { at_olten, promise, stop, train }
 
 // The IC is fed by the RE with 8:00 to change, and feeds the S1 with 3:30, across the hour.
 fn moving_the_ic(seconds: Offset) -> Effects {
   timetable = Timetable.new(
     at_olten(
       [
-        train("RE", "60", [arriving("2", "51")]),
-        train("IC", "60", [plan.Stop { ..arriving("1", "57"), departs: time("59") }]),
-        train("S1", "60", [departing("2", "0:30")]),
+        train("RE", "60", [stop("Olten", "2", arrives: "51")]),
+        train("IC", "60", [stop("Olten", "1", arrives: "57", departs: "59")]),
+        train("S1", "60", [stop("Olten", "2", departs: "0:30")]),
       ],
-      [promise("RE", "IC"), promise("IC", "S1"), promise("RE", "S1")],
+      [promise("Olten", "RE", "IC"), promise("Olten", "IC", "S1"), promise("Olten", "RE", "S1")],
     )
   )
 
@@ -46,13 +45,13 @@ test "a move that changes no grade lists nothing" {
 }
 
 // The IC arrives at minute 10, and the walk to the S3 takes 2:00 by either path.
-fn moving_the_s3(departs: Str, delay_seconds: [Offset], seconds: Offset) -> Effects {
+fn moving_the_s3(departs: Str, delays: [Offset], seconds: Offset) -> Effects {
   trains = [
-    train("IC", "60", [plan.Stop { ..arriving("1", "10"), delay_seconds }]),
-    train("S3", "60", [departing("2", departs)]),
+    train("IC", "60", [stop("Olten", "1", arrives: "10", delays: delays)]),
+    train("S3", "60", [stop("Olten", "2", departs: departs)]),
   ]
 
-  var given = at_olten(trains, [promise("IC", "S3")])
+  var given = at_olten(trains, [promise("Olten", "IC", "S3")])
   given.stations[0].walkways[0].step_free = true
   given.criteria.min_made_percent = 90
   timetable = Timetable.new(given)

@@ -1,5 +1,5 @@
 // Small plans for the tests of other modules.
-import ./clock
+import ./clock { Offset, Seconds }
 import ./grading { Criteria }
 import ./plan { Interval, Plan, Promise, Stop, Time }
 
@@ -18,15 +18,34 @@ pub fn train(name: Str, interval: Str, stops: [Stop]) -> plan.Train {
   plan.Train { name, interval: Interval { seconds: time(interval).seconds }, stops }
 }
 
-pub fn arriving(platform: Str, at: Str) -> Stop {
-  Stop { station: "Olten", platform, arrives: time(at) }
+// Times are written as they are in a plan, and the numbers are seconds.
+pub fn stop(
+  station: Str,
+  platform: Str,
+  arrives: Str? = none,
+  departs: Str? = none,
+  delays: [Offset] = [],
+  recovery: Size = 0,
+) -> Stop {
+  Stop {
+    station,
+    platform,
+    arrives: arrives.map(text => time(text)),
+    departs: departs.map(text => time(text)),
+    delay_seconds: delays,
+    recovery_seconds: recovery,
+  }
 }
 
-pub fn departing(platform: Str, at: Str) -> Stop {
-  Stop { station: "Olten", platform, departs: time(at) }
+pub fn promise(
+  station: Str,
+  from: Str,
+  to: Str,
+  arrives: Str? = none,
+  hold: Seconds = 0,
+) -> Promise {
+  Promise { station, from, to, arrives: arrives.map(text => time(text)), hold_seconds: hold }
 }
-
-pub fn promise(from: Str, to: Str) -> Promise { Promise { station: "Olten", from, to } }
 
 // From platform 1, platform 2 takes 2:00 by stairs and 5:00 by lift, and 3 only has stairs.
 pub fn at_olten(trains: [plan.Train], promises: [Promise] = []) -> Plan {

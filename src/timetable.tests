@@ -1,4 +1,4 @@
-import ./samples { arriving, at_olten, departing, promise, time, train }
+import ./samples { at_olten, promise, stop, train }
 
 fn mistake_in(given: Plan) -> Text {
   _ = Timetable.new(given) catch mistake { return "{mistake}" }
@@ -7,7 +7,7 @@ fn mistake_in(given: Plan) -> Text {
 
 test "a half-hourly train arrives twice an hour, whichever run is written" {
   written = each("28", "58", "88")
-  timetable = Timetable.new(at_olten([train("IC", "30", [arriving("1", written)])]))
+  timetable = Timetable.new(at_olten([train("IC", "30", [stop("Olten", "1", arrives: written)])]))
   expect timetable.stations[0].arrivals.map(arrival => arrival.time) == [28 * 60, 58 * 60]
 }
 
@@ -45,16 +45,15 @@ test "a train repeats a whole number of times in the period" {
     == `train "IC": its interval doesn't divide the period`
 }
 
-fn mistake_at(stop: plan.Stop) -> Text { mistake_in(at_olten([train("IC", "30", [stop])])) }
+fn mistake_at(given: plan.Stop) -> Text { mistake_in(at_olten([train("IC", "30", [given])])) }
 
 test "a stop has a known platform and a time" {
-  expect mistake_at(plan.Stop { ..arriving("1", "5"), station: "Bern" })
+  expect mistake_at(stop("Bern", "1", arrives: "5"))
     == `train "IC" at "Bern": there's no such station`
-  expect mistake_at(arriving("underpass", "5"))
+  expect mistake_at(stop("Olten", "underpass", arrives: "5"))
     == `train "IC" at "Olten": there's no platform "underpass"`
-  expect mistake_at(plan.Stop { station: "Olten", platform: "1" })
-    == `train "IC" at "Olten": it neither arrives nor departs`
-  expect mistake_at(plan.Stop { ..departing("1", "5"), delay_seconds: [30] })
+  expect mistake_at(stop("Olten", "1")) == `train "IC" at "Olten": it neither arrives nor departs`
+  expect mistake_at(stop("Olten", "1", departs: "5", delays: [30]))
     == `train "IC" at "Olten": it has recorded delays, but no arrival`
 }
 
@@ -71,14 +70,14 @@ test "a stop is accepted just if it stands for at most half the period, whatever
 ) {
   period = interval * runs
   for stand in [0, period / 2, period / 2 + 1, period - 1, drawn].map(each => each % period) {
-    stop = plan.Stop {
+    standing = plan.Stop {
       station: "Olten",
       platform: "1",
       arrives: plan.Time { seconds: arrives },
       departs: plan.Time { seconds: (arrives + stand) % period + Int(periods_late) * period },
     }
 
-    stops = [departing("2", "0"), stop, arriving("2", "0")]
+    stops = [stop("Olten", "2", departs: "0"), standing, stop("Olten", "2", arrives: "0")]
     var given = at_olten([train("S1", clock.show(interval), stops)])
     given.period.seconds = period
     expect (mistake_in(given) == "none") == (stand <= period - stand)
@@ -87,9 +86,13 @@ test "a stop is accepted just if it stands for at most half the period, whatever
 
 fn promising(promised: plan.Promise) -> Plan {
   trains = [
-    train("IC", "30", [arriving("1", "28")]),
-    train("S1", "60", [departing("2", "3")]),
-    train("Loop", "60", [departing("2", "3"), arriving("2", "20"), departing("2", "21")]),
+    train("IC", "30", [stop("Olten", "1", arrives: "28")]),
+    train("S1", "60", [stop("Olten", "2", departs: "3")]),
+    train("Loop", "60", [
+      stop("Olten", "2", departs: "3"),
+      stop("Olten", "2", arrives: "20"),
+      stop("Olten", "2", departs: "21"),
+    ]),
   ]
 
   at_olten(trains, [promised])
@@ -100,19 +103,18 @@ fn promised_minutes(promised: plan.Promise) -> List<Int> {
 }
 
 test "a promise covers every arrival, unless it picks one" {
-  expect promised_minutes(promise("IC", "S1")) == [28, 58]
-  expect promised_minutes(plan.Promise { ..promise("IC", "S1"), arrives: time(each("58", "118")) })
-    == [58]
+  expect promised_minutes(promise("Olten", "IC", "S1")) == [28, 58]
+  expect promised_minutes(promise("Olten", "IC", "S1", arrives: each("58", "118"))) == [58]
 }
 
 test "a promise covers both calls of a feeder that arrives twice in a run, at any platform" {
   trains = [
-    train("Loop", "30", [arriving("1", "5"), arriving("3", "20")]),
-    train("S1", "60", [departing("2", "0")]),
+    train("Loop", "30", [stop("Olten", "1", arrives: "5"), stop("Olten", "3", arrives: "20")]),
+    train("S1", "60", [stop("Olten", "2", departs: "0")]),
   ]
 
-  picked = plan.Promise { ..promise("Loop", "S1"), arrives: time("50") }
-  timetable = Timetable.new(at_olten(trains, [picked, promise("Loop", "S1")]))
+  picked = promise("Olten", "Loop", "S1", arrives: "50")
+  timetable = Timetable.new(at_olten(trains, [picked, promise("Olten", "Loop", "S1")]))
   expect timetable.connections.map(each => (each.from.platform, each.from.time / 60))
     == [(2, 50), (0, 5), (0, 35), (2, 20)]
 }
@@ -120,8 +122,11 @@ test "a promise covers both calls of a feeder that arrives twice in a run, at an
 // The IC arrives at minute 28 of each hour, in a period of two hours.
 fn picked_in_two_hours(written: Str) -> List<Int> {
   var given = at_olten(
-    [train("IC", "60", [arriving("1", "28")]), train("RE", "120", [departing("2", "95")])],
-    [plan.Promise { ..promise("IC", "RE"), arrives: time(written) }],
+    [
+      train("IC", "60", [stop("Olten", "1", arrives: "28")]),
+      train("RE", "120", [stop("Olten", "2", departs: "95")]),
+    ],
+    [promise("Olten", "IC", "RE", arrives: written)],
   )
   given.period.seconds = 7200
   Timetable.new(given).connections.map(connection => connection.from.time / 60)
@@ -138,14 +143,14 @@ fn fault_in(promised: plan.Promise) -> Fault? {
 }
 
 test "a promise that can't be graded is refused, and not left out" {
-  expect fault_in(plan.Promise { ..promise("IC", "S1"), station: "Bern" }) == :unknown_station
-  expect fault_in(promise("IR", "S1")) == :unknown_train("IR")
-  expect fault_in(promise("IC", "S2")) == :unknown_train("S2")
-  expect fault_in(promise("IC", "IC")) == :promise_to_itself
-  expect fault_in(promise("S1", "IC")) == :no_arrival
-  expect fault_in(promise("Loop", "IC")) == :no_departure
-  expect fault_in(promise("IC", "Loop")) == :several_departures
-  expect mistake_in(promising(plan.Promise { ..promise("IC", "S1"), arrives: time("29") }))
+  expect fault_in(promise("Bern", "IC", "S1")) == :unknown_station
+  expect fault_in(promise("Olten", "IR", "S1")) == :unknown_train("IR")
+  expect fault_in(promise("Olten", "IC", "S2")) == :unknown_train("S2")
+  expect fault_in(promise("Olten", "IC", "IC")) == :promise_to_itself
+  expect fault_in(promise("Olten", "S1", "IC")) == :no_arrival
+  expect fault_in(promise("Olten", "Loop", "IC")) == :no_departure
+  expect fault_in(promise("Olten", "IC", "Loop")) == :several_departures
+  expect mistake_in(promising(promise("Olten", "IC", "S1", arrives: "29")))
     == `promise from "IC" to "S1" at "Olten": the feeder doesn't arrive there at 29:00`
 }
 
@@ -157,26 +162,26 @@ test "a refused promise says what's wrong with it" {
     ("Loop", "IC", "the onward train doesn't depart from there"),
     ("IC", "Loop", "the onward train departs from there more than once in a run"),
   )
-  expect mistake_in(promising(promise(from, to)))
+  expect mistake_in(promising(promise("Olten", from, to)))
     == "promise from \"{from}\" to \"{to}\" at \"Olten\": {message}"
 }
 
 test "a hold has to be less than the onward train's interval, whatever the feeder's is" {
-  expect fault_in(plan.Promise { ..promise("IC", "S1"), hold_seconds: each(1800, 3599) }) is none
-  expect fault_in(plan.Promise { ..promise("IC", "S1"), hold_seconds: each(3600, 0xffff_ffff) })
+  expect fault_in(promise("Olten", "IC", "S1", hold: each(1800, 3599))) is none
+  expect fault_in(promise("Olten", "IC", "S1", hold: each(3600, 0xffff_ffff)))
     == :hold_too_long(3600)
 }
 
 test "a promise is checked even if an earlier one covers all its arrivals" {
-  var given = promising(promise("IC", "S1"))
-  given.promises.push(plan.Promise { ..promise("IC", "S1"), hold_seconds: 3600 })
+  var given = promising(promise("Olten", "IC", "S1"))
+  given.promises.push(promise("Olten", "IC", "S1", hold: 3600))
   expect Timetable.new(given) fails Mistake { fault: :hold_too_long(3600), .. }
-  given.promises[1] = plan.Promise { ..promise("IC", "S1"), arrives: time("29") }
+  given.promises[1] = promise("Olten", "IC", "S1", arrives: "29")
   expect Timetable.new(given) fails Mistake { fault: :no_arrival_at(1740), .. }
 }
 
 test "moving trains moves their times round the period" {
-  timetable = Timetable.new(promising(promise("IC", "S1")))
+  timetable = Timetable.new(promising(promise("Olten", "IC", "S1")))
   Connection { from, to, .. } = timetable.connections[1]
   expect (timetable.time_after(from, 0), timetable.wait(from, to, 0)) == (58 * 60, 300)
 
@@ -191,7 +196,7 @@ test "moving trains moves their times round the period" {
 }
 
 test "an id is good for the timetables that are retimed or shifted from the one that gave it" {
-  timetable = Timetable.new(promising(promise("IC", "S1")))
+  timetable = Timetable.new(promising(promise("Olten", "IC", "S1")))
   name = each("IC", "S1", "Loop")
   id = timetable.find_train(name) else panic("it's in the plan")
   moved = timetable.shifted(150).retimed(id, -90)

@@ -1,5 +1,5 @@
 import ./plan
-import ./samples { arriving, at_olten, departing, train }
+import ./samples { at_olten, stop, train }
 
 fn transfers_between(trains: [plan.Train]) -> List<Transfer> {
   timetable = Timetable.new(at_olten(trains))
@@ -8,8 +8,8 @@ fn transfers_between(trains: [plan.Train]) -> List<Transfer> {
 
 test "the lift misses a train that the stairs catch, across the end of the hour" {
   found = transfers_between([
-    train("IC", "60", [arriving("1", "58")]),
-    train("S1", "30", [departing("2", "01")]),
+    train("IC", "60", [stop("Olten", "1", arrives: "58")]),
+    train("S1", "30", [stop("Olten", "2", departs: "01")]),
   ])
   expect found.size == 1
   expect found[0].stairs == Catch { walk: 120, wait: 180 }
@@ -18,25 +18,25 @@ test "the lift misses a train that the stairs catch, across the end of the hour"
 
 test "a train is caught if it leaves in the second that the walk ends, but not a second before" {
   found = transfers_between([
-    train("IC", "60", [arriving("1", "10")]),
-    train("S1", "60", [departing("2", "12:00")]),
-    train("S2", "60", [departing("2", "11:59")]),
+    train("IC", "60", [stop("Olten", "1", arrives: "10")]),
+    train("S1", "60", [stop("Olten", "2", departs: "12:00")]),
+    train("S2", "60", [stop("Olten", "2", departs: "11:59")]),
   ])
   expect found.map(transfer => transfer.stairs?.wait) == [120, 3719]
 }
 
 test "a walk may take longer than the interval between trains" {
   found = transfers_between([
-    train("IC", "60", [arriving("1", "0")]),
-    train("Tram", "2", [departing("2", "0")]),
+    train("IC", "60", [stop("Olten", "1", arrives: "0")]),
+    train("Tram", "2", [stop("Olten", "2", departs: "0")]),
   ])
   expect found[0].step_free == Catch { walk: 300, wait: 360 }
 }
 
 test "nothing is caught step-free on a platform that only has stairs" {
   found = transfers_between([
-    train("IC", "60", [arriving("1", "10")]),
-    train("S1", "60", [departing("3", "20")]),
+    train("IC", "60", [stop("Olten", "1", arrives: "10")]),
+    train("S1", "60", [stop("Olten", "3", departs: "20")]),
   ])
   expect found[0].stairs == Catch { walk: 180, wait: 600 }
   expect found[0].step_free is none
@@ -44,9 +44,9 @@ test "nothing is caught step-free on a platform that only has stairs" {
 
 test "every run's arrival is listed in order of time, and staying aboard isn't a transfer" {
   found = transfers_between([
-    train("IC", "30", [plan.Stop { ..arriving("1", "55"), departs: samples.time("57") }]),
-    train("RE", "60", [arriving("1", "40")]),
-    train("S1", "60", [departing("1", "0")]),
+    train("IC", "30", [stop("Olten", "1", arrives: "55", departs: "57")]),
+    train("RE", "60", [stop("Olten", "1", arrives: "40")]),
+    train("S1", "60", [stop("Olten", "1", departs: "0")]),
   ])
   expect found.map(transfer => (transfer.from.time / 60, Int(transfer.to.train)))
     == [(25, 2), (40, 0), (40, 2), (55, 2)]
@@ -54,8 +54,12 @@ test "every run's arrival is listed in order of time, and staying aboard isn't a
 
 test "both departures are listed for a train that leaves the station twice in a run" {
   found = transfers_between([
-    train("IC", "60", [arriving("1", "10")]),
-    train("Loop", "60", [departing("2", "40"), departing("2", "15"), departing("3", "20")]),
+    train("IC", "60", [stop("Olten", "1", arrives: "10")]),
+    train("Loop", "60", [
+      stop("Olten", "2", departs: "40"),
+      stop("Olten", "2", departs: "15"),
+      stop("Olten", "3", departs: "20"),
+    ]),
   ])
   expect found.map(transfer => (transfer.to.platform, transfer.stairs?.wait))
     == [(1, 1800), (1, 300), (2, 600)]
@@ -64,8 +68,8 @@ test "both departures are listed for a train that leaves the station twice in a 
 // The IC arrives at platform 1 at minute 10, and the S1 leaves at 14, 24 and so on.
 fn with_change_time(seconds: Size, platform: Str) -> Transfer {
   var given = at_olten([
-    train("IC", "60", [arriving("1", "10")]),
-    train("S1", "10", [departing(platform, "14")]),
+    train("IC", "60", [stop("Olten", "1", arrives: "10")]),
+    train("S1", "10", [stop("Olten", platform, departs: "14")]),
   ])
   given.stations[0].change_seconds = seconds
   timetable = Timetable.new(given)
