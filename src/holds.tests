@@ -1,10 +1,10 @@
 import ./plan { Stop }
-import ./samples { at_olten, promise, stop, train }
+import ./samples { at_olten, one_platform, promise, stop, train }
 
 // The S1 runs from Olten through A, B and C. The IC can feed it at any of them.
 fn line(recoveries: [Size; 4], holds: [(Str, Seconds)]) -> Timetable {
   var given = at_olten([train("S1", "30", []), train("IC", "30", [])])
-  for name in ["A", "B", "C"] { given.stations.push(plan.Station { name, platforms: ["1"] }) }
+  for name in ["A", "B", "C"] { given.stations.push(one_platform(name)) }
   for i, station in ["Olten", "A", "B", "C"] {
     given.trains[0].stops.push(stop(station, "1", departs: "5", recovery: recoveries[i]))
 
@@ -99,7 +99,7 @@ test "lateness follows the written order of the stops, whatever their times" {
     ],
     [promise("Olten", "IC", "S1", hold: 120), promise("B", "S1", "S2")],
   )
-  given.stations.push(plan.Station { name: "B", platforms: ["1"] })
+  given.stations.push(one_platform("B"))
   expect risks(Timetable.new(given)).size == 2
 
   // This is a run of 53 minutes from B, so the hold comes after the connection.

@@ -1,10 +1,8 @@
 // These tests run the real main on a simulated machine.
 import json
 import server/scenarios { CommandResult, run_command, start_command, write_file }
-import ./grading { Criteria }
 import ./model { HeldWorld, World }
-import ./plan { Promise, Stop }
-import ./samples { time }
+import ./samples { lift, one_platform, plan_of, promise, stairs, stop, train, two_platforms }
 
 const example: Str = embed "../examples/mittelland.json"
 
@@ -209,27 +207,14 @@ test "a reader that goes away ends the tool with 141" with scenarios {
 // ## Connections that are too rarely made
 // Each feeder is given as its arrival and its delays, and is promised the S3, a 2:00 walk away.
 fn at_aarau(feeders: [(Str, List<Offset>)], departs: Str) -> plan.Plan {
-  var given = plan.Plan {
-    criteria: Criteria { ..samples.criteria, min_made_percent: 90 },
-    stations: [
-      plan.Station {
-        name: "Aarau",
-        platforms: ["1", "2"],
-        walkways: [plan.Walkway { from: "1", to: "2", seconds: 120, step_free: true }],
-      },
-    ],
-    trains: [],
-  }
-
-  for i, (arrives, delay_seconds) in feeders {
+  var given = plan_of([two_platforms("Aarau", [lift(120)])], [])
+  for i, (arrives, delays) in feeders {
     name = "IC{i + 1}"
-    stop = plan.Stop { station: "Aarau", platform: "1", arrives: time(arrives), delay_seconds }
-    given.trains.push(samples.train(name, "60", [stop]))
-    given.promises.push(plan.Promise { station: "Aarau", from: name, to: "S3" })
+    given.trains.push(train(name, "60", [stop("Aarau", "1", arrives: arrives, delays: delays)]))
+    given.promises.push(promise("Aarau", name, "S3"))
   }
 
-  onward = plan.Stop { station: "Aarau", platform: "2", departs: time(departs) }
-  given.trains.push(samples.train("S3", "60", [onward]))
+  given.trains.push(train("S3", "60", [stop("Aarau", "2", departs: departs)]))
   given
 }
 
@@ -308,10 +293,7 @@ test "grade judges each path's count after the other reasons to be broken" with 
     ],
     "02",
   )
-  given.stations[0].walkways = [
-    plan.Walkway { from: "1", to: "2", seconds: 120, step_free: false },
-    plan.Walkway { from: "1", to: "2", seconds: 150, step_free: true },
-  ]
+  given.stations[0].walkways = [stairs(120), lift(150)]
 
   expected = """
     station  from  arrives  to  departs   wait  path       walk     made  grade        why
@@ -383,76 +365,48 @@ test "a broken_below_percent above min_made_percent is a mistake in the plan" wi
 }
 
 // ## Holds
-// Each walkway joins platforms 1 and 2, and is given as its time and whether it's step-free.
-fn two_platforms(name: Str, walkways: [(Int, Bool)]) -> plan.Station {
-  plan.Station {
-    name,
-    platforms: ["1", "2"],
-    walkways: walkways.map(((seconds, step_free)) => plan.Walkway {
-      from: "1",
-      to: "2",
-      seconds,
-      step_free,
-    }),
-  }
-}
-
-fn feeding(station: Str, at: Str, delay_seconds: [Offset] = []) -> Stop {
-  Stop { station, platform: "1", arrives: time(at), delay_seconds }
-}
-
-fn leaving(station: Str, at: Str) -> Stop { Stop { station, platform: "2", departs: time(at) } }
-
-fn held(station: Str, from: Str, to: Str, hold_seconds: Int) -> Promise {
-  Promise { station, from, to, hold_seconds }
-}
-
-const strict = Criteria { ..samples.criteria, min_made_percent: 90 }
-
 // The S8 waits for the IC5 at Olten, and then feeds the S28 at Zofingen.
 fn one_hold() -> plan.Plan {
-  plan.Plan {
-    criteria: strict,
-    stations: [
-      two_platforms("Olten", [(120, false), (200, true)]),
-      two_platforms("Zofingen", [(90, true)]),
-    ],
-    trains: [
-      samples.train("IC5", "60", [
-        feeding("Olten", "58", [0, 20, 60, 61, 90, 120, 150, 170, 180, 181]),
+  plan_of(
+    [two_platforms("Olten", [stairs(120), lift(200)]), two_platforms("Zofingen", [lift(90)])],
+    [
+      train("IC5", "60", [
+        stop("Olten", "1", arrives: "58", delays: [0, 20, 60, 61, 90, 120, 150, 170, 180, 181]),
       ]),
-      samples.train("S8", "60", [
-        leaving("Olten", "01"),
-        Stop { ..feeding("Zofingen", "09", [0, 20, 60, 61]), recovery_seconds: 30 },
+      train("S8", "60", [
+        stop("Olten", "2", departs: "01"),
+        stop("Zofingen", "1", arrives: "09", delays: [0, 20, 60, 61], recovery: 30),
       ]),
-      samples.train("S28", "60", [leaving("Zofingen", "13")]),
+      train("S28", "60", [stop("Zofingen", "2", departs: "13")]),
     ],
-    promises: [held("Olten", "IC5", "S8", 120), held("Zofingen", "S8", "S28", 0)],
-  }
+    [promise("Olten", "IC5", "S8", hold: 120), promise("Zofingen", "S8", "S28")],
+  )
 }
 
 // The S8 is half-hourly, and waits for two feeders. Nothing is step-free.
 fn two_holds_at_one_stop() -> plan.Plan {
-  plan.Plan {
-    criteria: strict,
-    stations: [two_platforms("Olten", [(150, false)]), two_platforms("Zofingen", [(90, false)])],
-    trains: [
-      samples.train("IC5", "60", [feeding("Olten", "58")]),
-      samples.train("RE12", "60", [feeding("Olten", "58", [0, 100, 100])]),
-      samples.train("S8", "30", [leaving("Olten", "01"), feeding("Zofingen", "09", [0, 10])]),
-      samples.train("S28", "30", [leaving("Zofingen", "12")]),
+  plan_of(
+    [two_platforms("Olten", [stairs(150)]), two_platforms("Zofingen", [stairs(90)])],
+    [
+      train("IC5", "60", [stop("Olten", "1", arrives: "58")]),
+      train("RE12", "60", [stop("Olten", "1", arrives: "58", delays: [0, 100, 100])]),
+      train("S8", "30", [
+        stop("Olten", "2", departs: "01"),
+        stop("Zofingen", "1", arrives: "09", delays: [0, 10]),
+      ]),
+      train("S28", "30", [stop("Zofingen", "2", departs: "12")]),
     ],
-    promises: [
-      held("Olten", "IC5", "S8", 95),
-      held("Olten", "RE12", "S8", 70),
-      held("Zofingen", "S8", "S28", 0),
+    [
+      promise("Olten", "IC5", "S8", hold: 95),
+      promise("Olten", "RE12", "S8", hold: 70),
+      promise("Zofingen", "S8", "S28"),
     ],
-  }
+  )
 }
 
 test "grade counts a hold for its own connection, and never in place of the walk" with scenarios {
   var given = one_hold()
-  given.promises.insert(1, held("Olten", "IC5", "S8", 0))
+  given.promises.insert(1, promise("Olten", "IC5", "S8"))
   expected = """
     station   from  arrives  to   departs  wait  path       walk  made  grade        why
     Olten     IC5     58:00  S8     01:00  3:00  stairs     2:00  9/10  comfortable
@@ -492,19 +446,16 @@ test "a hold as long as the onward train's interval is a mistake in the plan" wi
 }
 
 test "holds says how long a hold has to be where there's none" with scenarios {
-  given = plan.Plan {
-    criteria: Criteria { ..strict, min_made_percent: 67 },
-    stations: [two_platforms("Olten", [(60, true)])],
-    trains: [
-      samples.train("IC5", "30", [feeding("Olten", "28", [400, -10, 200])]),
-      samples.train("S8", "30", [leaving("Olten", "01")]),
-      samples.train("RE12", "60", [leaving("Olten", "06")]),
+  var given = plan_of(
+    [two_platforms("Olten", [lift(60)])],
+    [
+      train("IC5", "30", [stop("Olten", "1", arrives: "28", delays: [400, -10, 200])]),
+      train("S8", "30", [stop("Olten", "2", departs: "01")]),
+      train("RE12", "60", [stop("Olten", "2", departs: "06")]),
     ],
-    promises: [
-      Promise { ..held("Olten", "IC5", "S8", 0), arrives: time("28") },
-      Promise { ..held("Olten", "IC5", "RE12", 0), arrives: time("58") },
-    ],
-  }
+    [promise("Olten", "IC5", "S8", arrives: "28"), promise("Olten", "IC5", "RE12", arrives: "58")],
+  )
+  given.criteria.min_made_percent = 67
 
   expected = """
     station  from  arrives  to  path       hold  needs  made       grade            why
@@ -518,7 +469,7 @@ test "holds says how long a hold has to be where there's none" with scenarios {
 }
 
 test "holds leaves out a table with no rows" with scenarios {
-  given = plan.Plan { ..one_hold(), promises: [held("Zofingen", "S8", "S28", 0)] }
+  given = plan.Plan { ..one_hold(), promises: [promise("Zofingen", "S8", "S28")] }
   expect_table(given, "holds held.json", "0 saved, 0 at risk\n")
 }
 
@@ -560,43 +511,30 @@ test "holds takes the longest hold at a stop, even one that helps nobody" with s
 
 test "holds follows a train's lateness down the line, to a stop with no data" with scenarios {
   ir36 = [
-    Stop { ..leaving("Aarau", "02"), arrives: time("00"), delay_seconds: [0, 100] },
-    Stop {
-      ..leaving("Brugg", "17"),
-      arrives: time("15"),
-      delay_seconds: [0, 30],
-      recovery_seconds: 20,
-    },
-    Stop {
-      ..leaving("Baden", "26"),
-      arrives: time("25"),
-      delay_seconds: [0, 10],
-      recovery_seconds: 30,
-    },
-    Stop { ..feeding("Dietikon", "40"), platform: "2", recovery_seconds: 45 },
+    stop("Aarau", "2", arrives: "00", departs: "02", delays: [0, 100]),
+    stop("Brugg", "2", arrives: "15", departs: "17", delays: [0, 30], recovery: 20),
+    stop("Baden", "2", arrives: "25", departs: "26", delays: [0, 10], recovery: 30),
+    stop("Dietikon", "2", arrives: "40", recovery: 45),
   ]
 
-  given = plan.Plan {
-    criteria: strict,
-    stations: ["Aarau", "Brugg", "Baden", "Dietikon"].map(name => two_platforms(name, [
-      (60, true),
-    ])),
-    trains: [
-      samples.train("IR36", "60", ir36),
-      samples.train("S1", "60", [Stop { ..feeding("Aarau", "59", [0, 200]), departs: time("03") }]),
-      samples.train("S2", "60", [Stop { ..feeding("Brugg", "14", [0, 150]), departs: time("18") }]),
-      samples.train("S3", "60", [Stop { ..leaving("Baden", "28"), platform: "1" }]),
-      samples.train("S4", "60", [Stop { ..leaving("Dietikon", "42"), platform: "1" }]),
+  given = plan_of(
+    ["Aarau", "Brugg", "Baden", "Dietikon"].map(name => two_platforms(name, [lift(60)])),
+    [
+      train("IR36", "60", ir36),
+      train("S1", "60", [stop("Aarau", "1", arrives: "59", departs: "03", delays: [0, 200])]),
+      train("S2", "60", [stop("Brugg", "1", arrives: "14", departs: "18", delays: [0, 150])]),
+      train("S3", "60", [stop("Baden", "1", departs: "28")]),
+      train("S4", "60", [stop("Dietikon", "1", departs: "42")]),
     ],
-    promises: [
-      held("Aarau", "IR36", "S1", 0),
-      held("Aarau", "S1", "IR36", 180),
-      held("Brugg", "S2", "IR36", 60),
-      held("Brugg", "IR36", "S2", 70),
-      held("Baden", "IR36", "S3", 0),
-      held("Dietikon", "IR36", "S4", 0),
+    [
+      promise("Aarau", "IR36", "S1"),
+      promise("Aarau", "S1", "IR36", hold: 180),
+      promise("Brugg", "S2", "IR36", hold: 60),
+      promise("Brugg", "IR36", "S2", hold: 70),
+      promise("Baden", "IR36", "S3"),
+      promise("Dietikon", "IR36", "S4"),
     ],
-  }
+  )
 
   expected = """
     station  from  arrives  to    path       hold  needs  made       grade                      why
@@ -623,25 +561,22 @@ test "holds follows a train's lateness down the line, to a stop with no data" wi
 // ## Change times
 // The walk between its platforms takes 1:30 by stairs, and 2:30 step-free.
 fn published(name: Str, change_seconds: Size?) -> plan.Station {
-  plan.Station { ..two_platforms(name, [(90, false), (150, true)]), change_seconds }
-}
-
-fn four_minutes_at_aarau(trains: [plan.Train], promises: [Promise]) -> plan.Plan {
-  plan.Plan { criteria: strict, stations: [published("Aarau", 240)], trains, promises }
+  plan.Station { ..two_platforms(name, [stairs(90), lift(150)]), change_seconds }
 }
 
 const ic1_delays: List<Offset> = [0, 0, 0, 10, 20, 30, 45, 60, 90, 150]
 
 test "grade uses the change time on both paths, and on one platform" with scenarios {
-  given = four_minutes_at_aarau(
+  given = plan_of(
+    [published("Aarau", 240)],
     [
-      samples.train("IC1", "60", [feeding("Aarau", "57")]),
-      samples.train("S1", "60", [leaving("Aarau", "00:59")]),
-      samples.train("S2", "60", [leaving("Aarau", "01")]),
-      samples.train("S3", "60", [leaving("Aarau", "02")]),
-      samples.train("S4", "60", [Stop { ..leaving("Aarau", "00"), platform: "1" }]),
+      train("IC1", "60", [stop("Aarau", "1", arrives: "57")]),
+      train("S1", "60", [stop("Aarau", "2", departs: "00:59")]),
+      train("S2", "60", [stop("Aarau", "2", departs: "01")]),
+      train("S3", "60", [stop("Aarau", "2", departs: "02")]),
+      train("S4", "60", [stop("Aarau", "1", departs: "00")]),
     ],
-    ["S1", "S2", "S3", "S4"].map(onward => held("Aarau", "IC1", onward, 0)),
+    ["S1", "S2", "S3", "S4"].map(onward => promise("Aarau", "IC1", onward)),
   )
   expected = """
     station  from  arrives  to  departs  wait  path       walk     made  grade        why
@@ -662,25 +597,20 @@ test "grade uses the change time on both paths, and on one platform" with scenar
 }
 
 test "grade counts delays against a change time, at its own station alone" with scenarios {
-  given = plan.Plan {
-    criteria: strict,
-    stations: [published("Aarau", 240), published("Brugg", none), published("Baden", none)],
-    trains: [
-      samples.train("IC1", "60", [
-        Stop { ..feeding("Aarau", "10", ic1_delays), departs: time("11") },
-        Stop { ..feeding("Brugg", "25", ic1_delays), departs: time("26") },
-        feeding("Baden", "35", ic1_delays),
+  given = plan_of(
+    [published("Aarau", 240), published("Brugg", none), published("Baden", none)],
+    [
+      train("IC1", "60", [
+        stop("Aarau", "1", arrives: "10", departs: "11", delays: ic1_delays),
+        stop("Brugg", "1", arrives: "25", departs: "26", delays: ic1_delays),
+        stop("Baden", "1", arrives: "35", delays: ic1_delays),
       ]),
-      samples.train("S1", "60", [leaving("Aarau", "15")]),
-      samples.train("S2", "60", [leaving("Brugg", "30")]),
-      samples.train("S3", "60", [leaving("Baden", "40")]),
+      train("S1", "60", [stop("Aarau", "2", departs: "15")]),
+      train("S2", "60", [stop("Brugg", "2", departs: "30")]),
+      train("S3", "60", [stop("Baden", "2", departs: "40")]),
     ],
-    promises: [
-      held("Aarau", "IC1", "S1", 0),
-      held("Brugg", "IC1", "S2", 0),
-      held("Baden", "IC1", "S3", 0),
-    ],
-  }
+    [promise("Aarau", "IC1", "S1"), promise("Brugg", "IC1", "S2"), promise("Baden", "IC1", "S3")],
+  )
 
   source = json.encode(given).replace(`"name":"Baden"`, `"name":"Baden","change_seconds":null`)
   expect source.count("change_seconds") == 2
@@ -704,20 +634,19 @@ test "grade counts delays against a change time, at its own station alone" with 
 }
 
 test "a change time never shortens a walk, and never makes a path" with scenarios {
-  var aarau = two_platforms("Aarau", [(90, false), (300, true)])
+  var aarau = two_platforms("Aarau", [stairs(90), lift(300)])
   aarau.platforms.push("3")
   aarau.change_seconds = 180
-  given = plan.Plan {
-    criteria: strict,
-    stations: [aarau],
-    trains: [
-      samples.train("IC1", "60", [feeding("Aarau", "00")]),
-      samples.train("S1", "60", [leaving("Aarau", "04")]),
-      samples.train("S2", "60", [leaving("Aarau", "05:30")]),
-      samples.train("S3", "60", [Stop { ..leaving("Aarau", "06"), platform: "3" }]),
+  given = plan_of(
+    [aarau],
+    [
+      train("IC1", "60", [stop("Aarau", "1", arrives: "00")]),
+      train("S1", "60", [stop("Aarau", "2", departs: "04")]),
+      train("S2", "60", [stop("Aarau", "2", departs: "05:30")]),
+      train("S3", "60", [stop("Aarau", "3", departs: "06")]),
     ],
-    promises: ["S1", "S2", "S3"].map(onward => held("Aarau", "IC1", onward, 0)),
-  }
+    ["S1", "S2", "S3"].map(onward => promise("Aarau", "IC1", onward)),
+  )
 
   expected = """
     station  from  arrives  to  departs  wait  path       walk     made  grade        why
@@ -737,10 +666,10 @@ test "a change time never shortens a walk, and never makes a path" with scenario
 
 test "transfers gives the first run that leaves once the change time is up" with scenarios {
   trains = [
-    samples.train("IC1", "60", [feeding("Aarau", "57")]),
-    samples.train("S1", "30", [leaving("Aarau", "00:59")]),
-    samples.train("S2", "30", [leaving("Aarau", "01")]),
-    samples.train("S4", "15", [Stop { ..leaving("Aarau", "00"), platform: "1" }]),
+    train("IC1", "60", [stop("Aarau", "1", arrives: "57")]),
+    train("S1", "30", [stop("Aarau", "2", departs: "00:59")]),
+    train("S2", "30", [stop("Aarau", "2", departs: "01")]),
+    train("S4", "15", [stop("Aarau", "1", departs: "00")]),
   ]
 
   expected = """
@@ -750,17 +679,18 @@ test "transfers gives the first run that leaves once the change time is up" with
     IC1     57:00  S4  1 > 1              4:00    15:00  18:00             4:00    15:00  18:00
 
     """
-  expect_table(four_minutes_at_aarau(trains, []), "transfers change.json Aarau", expected)
+  expect_table(plan_of([published("Aarau", 240)], trains), "transfers change.json Aarau", expected)
 }
 
 test "retime judges by the change time" with scenarios {
-  given = four_minutes_at_aarau(
+  given = plan_of(
+    [published("Aarau", 240)],
     [
-      samples.train("IC1", "60", [feeding("Aarau", "10")]),
-      samples.train("S1", "60", [Stop { ..leaving("Aarau", "15"), arrives: time("11") }]),
-      samples.train("RE2", "60", [leaving("Aarau", "14")]),
+      train("IC1", "60", [stop("Aarau", "1", arrives: "10")]),
+      train("S1", "60", [stop("Aarau", "2", arrives: "11", departs: "15")]),
+      train("RE2", "60", [stop("Aarau", "2", departs: "14")]),
     ],
-    [held("Aarau", "IC1", "S1", 0), held("Aarau", "S1", "RE2", 0)],
+    [promise("Aarau", "IC1", "S1"), promise("Aarau", "S1", "RE2")],
   )
   expected = """
     effect  station  from  arrived  to   path       wait         made     grade                 why
@@ -776,24 +706,23 @@ test "retime judges by the change time" with scenarios {
 }
 
 test "holds judges what's needed and what's at risk by each station's change time" with scenarios {
-  given = plan.Plan {
-    criteria: strict,
-    stations: [published("Aarau", 240), published("Brugg", 180)],
-    trains: [
-      samples.train("IC1", "60", [feeding("Aarau", "10", ic1_delays)]),
-      samples.train("S1", "60", [
-        leaving("Aarau", "15"),
-        Stop { ..feeding("Brugg", "25", [0, 5, 20, 40]), recovery_seconds: 30 },
+  given = plan_of(
+    [published("Aarau", 240), published("Brugg", 180)],
+    [
+      train("IC1", "60", [stop("Aarau", "1", arrives: "10", delays: ic1_delays)]),
+      train("S1", "60", [
+        stop("Aarau", "2", departs: "15"),
+        stop("Brugg", "1", arrives: "25", delays: [0, 5, 20, 40], recovery: 30),
       ]),
-      samples.train("S2", "60", [leaving("Aarau", "13")]),
-      samples.train("S3", "60", [Stop { ..leaving("Brugg", "29"), platform: "1" }]),
+      train("S2", "60", [stop("Aarau", "2", departs: "13")]),
+      train("S3", "60", [stop("Brugg", "1", departs: "29")]),
     ],
-    promises: [
-      held("Aarau", "IC1", "S1", 60),
-      held("Aarau", "IC1", "S2", 300),
-      held("Brugg", "S1", "S3", 0),
+    [
+      promise("Aarau", "IC1", "S1", hold: 60),
+      promise("Aarau", "IC1", "S2", hold: 300),
+      promise("Brugg", "S1", "S3"),
     ],
-  }
+  )
 
   expected = """
     station  from  arrives  to  path       hold  needs  made         grade                why
@@ -816,7 +745,7 @@ test "holds judges what's needed and what's at risk by each station's change tim
 test "a change time that's negative or isn't a number is a mistake in the plan" with scenarios {
   (written, message) =
     each(("-1", "must be at least 0, and not too large"), (`"4:00"`, "must be a whole number"))
-  source = json.encode(four_minutes_at_aarau([], []))
+  source = json.encode(plan_of([published("Aarau", 240)], []))
   with_tool(() => {
     write_file("a.json", source.replace("240", written))
     expect run_command("grade a.json")
@@ -825,32 +754,16 @@ test "a change time that's negative or isn't a number is a mistake in the plan" 
 }
 
 // ## Promises that overlap
-fn one_platform(name: Str) -> plan.Station { plan.Station { name, platforms: ["1"] } }
-
-fn calling(station: Str, arrives: Str? = none, departs: Str? = none) -> Stop {
-  Stop {
-    station,
-    platform: "1",
-    arrives: arrives.map(at => time(at)),
-    departs: departs.map(at => time(at)),
-  }
-}
-
-fn picking(promise: Promise, arrives: Str) -> Promise {
-  Promise { ..promise, arrives: time(arrives) }
-}
-
 // All the IC1's arrivals are promised to the S1, and then one of them again, with a hold.
 fn promised_again() -> plan.Plan {
-  plan.Plan {
-    criteria: strict,
-    stations: [one_platform("Aarau")],
-    trains: [
-      samples.train("IC1", "30", [feeding("Aarau", "00", [240])]),
-      samples.train("S1", "30", [calling("Aarau", departs: "03")]),
+  plan_of(
+    [one_platform("Aarau")],
+    [
+      train("IC1", "30", [stop("Aarau", "1", arrives: "00", delays: [240])]),
+      train("S1", "30", [stop("Aarau", "1", departs: "03")]),
     ],
-    promises: [held("Aarau", "IC1", "S1", 0), picking(held("Aarau", "IC1", "S1", 120), "00")],
-  }
+    [promise("Aarau", "IC1", "S1"), promise("Aarau", "IC1", "S1", arrives: "00", hold: 120)],
+  )
 }
 
 test "grade lists a change once, and only that arrival gets its hold" with scenarios {
@@ -881,25 +794,24 @@ test "retime lists no gain for a change that another promise's hold saves" with 
 }
 
 test "holds lists a change where it's first promised, with its longest hold" with scenarios {
-  given = plan.Plan {
-    criteria: strict,
-    stations: [one_platform("Aarau"), one_platform("Brugg")],
-    trains: [
-      samples.train("IC1", "30", [feeding("Aarau", "00", [0, 200, 240, 270])]),
-      samples.train("S1", "30", [
-        calling("Aarau", departs: "03"),
-        Stop { ..feeding("Brugg", "59"), recovery_seconds: 20 },
+  given = plan_of(
+    [one_platform("Aarau"), one_platform("Brugg")],
+    [
+      train("IC1", "30", [stop("Aarau", "1", arrives: "00", delays: [0, 200, 240, 270])]),
+      train("S1", "30", [
+        stop("Aarau", "1", departs: "03"),
+        stop("Brugg", "1", arrives: "59", recovery: 20),
       ]),
-      samples.train("S2", "60", [calling("Brugg", departs: "00:30")]),
+      train("S2", "60", [stop("Brugg", "1", departs: "00:30")]),
     ],
-    promises: [
-      picking(held("Aarau", "IC1", "S1", 120), "90"),
-      picking(held("Brugg", "S1", "S2", 0), "59"),
-      held("Aarau", "IC1", "S1", 60),
-      picking(held("Aarau", "IC1", "S1", 30), "00"),
-      picking(held("Brugg", "S1", "S2", 0), "59"),
+    [
+      promise("Aarau", "IC1", "S1", arrives: "90", hold: 120),
+      promise("Brugg", "S1", "S2", arrives: "59"),
+      promise("Aarau", "IC1", "S1", hold: 60),
+      promise("Aarau", "IC1", "S1", arrives: "00", hold: 30),
+      promise("Brugg", "S1", "S2", arrives: "59"),
     ],
-  }
+  )
 
   expected = """
     station  from  arrives  to  path       hold  needs  made       grade                 why
@@ -920,23 +832,22 @@ test "holds lists a change where it's first promised, with its longest hold" wit
 }
 
 test "two calls of a feeder in the same second remain two arrivals" with scenarios {
-  given = plan.Plan {
-    criteria: strict,
-    stations: [two_platforms("Aarau", [(150, true)])],
-    trains: [
-      samples.train("S9", "60", [
-        calling("Aarau", "10", "11"),
-        Stop { ..feeding("Aarau", "70"), platform: "2" },
+  given = plan_of(
+    [two_platforms("Aarau", [lift(150)])],
+    [
+      train("S9", "60", [
+        stop("Aarau", "1", arrives: "10", departs: "11"),
+        stop("Aarau", "2", arrives: "70"),
       ]),
-      samples.train("S1", "60", [calling("Aarau", departs: "13")]),
-      samples.train("S2", "60", [leaving("Aarau", "15")]),
+      train("S1", "60", [stop("Aarau", "1", departs: "13")]),
+      train("S2", "60", [stop("Aarau", "2", departs: "15")]),
     ],
-    promises: [
-      held("Aarau", "S9", "S1", 0),
-      held("Aarau", "S9", "S2", 0),
-      picking(held("Aarau", "S9", "S1", 0), "10"),
+    [
+      promise("Aarau", "S9", "S1"),
+      promise("Aarau", "S9", "S2"),
+      promise("Aarau", "S9", "S1", arrives: "10"),
     ],
-  }
+  )
 
   expected = """
     station  from  arrives  to  departs  wait  path       walk     made  grade        why
@@ -957,18 +868,15 @@ test "two calls of a feeder in the same second remain two arrivals" with scenari
 }
 
 // ## How long a train may stand
-// The IC1 arrives at Aarau, and is promised each of the other trains.
-fn fed_at_aarau(arrives: Str, onward: [plan.Train]) -> plan.Plan {
-  plan.Plan {
-    criteria: strict,
-    stations: [one_platform("Aarau")],
-    trains: [samples.train("IC1", "60", [feeding("Aarau", arrives)])] + onward,
-    promises: onward.map(train => held("Aarau", "IC1", train.name, 0)),
-  }
-}
-
 test "a train that leaves before it arrives is a mistake in the plan" with scenarios {
-  given = fed_at_aarau("06", [samples.train("S1", "60", [calling("Aarau", "10", "09")])])
+  given = plan_of(
+    [one_platform("Aarau")],
+    [
+      train("IC1", "60", [stop("Aarau", "1", arrives: "06")]),
+      train("S1", "60", [stop("Aarau", "1", arrives: "10", departs: "09")]),
+    ],
+    [promise("Aarau", "IC1", "S1")],
+  )
   arguments = each("grade a.json", "holds a.json", "retime a.json S1 --by 1")
   with_tool(() => {
     write_file("a.json", json.encode(given))
@@ -981,15 +889,14 @@ test "a train that leaves before it arrives is a mistake in the plan" with scena
 }
 
 test "a stand of a second over half the period is a mistake, even with no promise" with scenarios {
-  given = plan.Plan {
-    period: plan.Interval { seconds: 1800 },
-    criteria: strict,
-    stations: [one_platform("Aarau")],
-    trains: [
-      samples.train("IC1", "30", [feeding("Aarau", "06")]),
-      samples.train("S1", "30", [calling("Aarau", "00", "15:01")]),
+  given = plan_of(
+    [one_platform("Aarau")],
+    [
+      train("IC1", "30", [stop("Aarau", "1", arrives: "06")]),
+      train("S1", "30", [stop("Aarau", "1", arrives: "00", departs: "15:01")]),
     ],
-  }
+    period: "30",
+  )
 
   with_tool(() => {
     write_file("a.json", json.encode(given))
@@ -1002,13 +909,18 @@ test "a stand of a second over half the period is a mistake, even with no promis
 }
 
 test "a train may stand for half the period, or for longer as two stops" with scenarios {
-  given = fed_at_aarau("57", [
-    samples.train("S1", "60", [calling("Aarau", "59", "01")]),
-    samples.train("S2", "20", [calling("Aarau", "32", "02")]),
-    samples.train("S3", "60", [calling("Aarau", "03", "03")]),
-    samples.train("S4", "60", [calling("Aarau", "20"), calling("Aarau", departs: "04")]),
-    samples.train("S5", "60", [calling("Aarau", "58", "65")]),
-  ])
+  given = plan_of(
+    [one_platform("Aarau")],
+    [
+      train("IC1", "60", [stop("Aarau", "1", arrives: "57")]),
+      train("S1", "60", [stop("Aarau", "1", arrives: "59", departs: "01")]),
+      train("S2", "20", [stop("Aarau", "1", arrives: "32", departs: "02")]),
+      train("S3", "60", [stop("Aarau", "1", arrives: "03", departs: "03")]),
+      train("S4", "60", [stop("Aarau", "1", arrives: "20"), stop("Aarau", "1", departs: "04")]),
+      train("S5", "60", [stop("Aarau", "1", arrives: "58", departs: "65")]),
+    ],
+    ["S1", "S2", "S3", "S4", "S5"].map(onward => promise("Aarau", "IC1", onward)),
+  )
   expected = """
     station  from  arrives  to  departs  wait  path       walk     made  grade        why
     Aarau    IC1     57:00  S1    01:00  4:00  stairs     0:00  no data  comfortable
