@@ -1,17 +1,39 @@
 // These tests run the real main on a simulated machine.
 import json
-import server/scenarios { CommandResult, run_command, start_command, write_file }
+import server/scenarios { CommandResult, run_command, start_command }
 import ./model { HeldWorld, World }
 import ./samples { lift, one_platform, plan_of, promise, stairs, stop, train, two_platforms }
 
 const example: Str = embed "../examples/mittelland.json"
 
-fn with_tool(scene: fn()) {
+fn with_example(scene: fn()) {
   scenarios.run(main, autostart: false, files: [("plan.json", example)], scene)
 }
 
 fn refusal(exit_code: u8, message: Str) -> CommandResult {
   CommandResult { exit_code, stderr: "connections: {message}\n" }
+}
+
+// Saves `source` as the file that the command names, runs the command, and checks its result.
+fn with_plan(source: Str, arguments: Str, check: fn(CommandResult)) {
+  scenarios.run(main, autostart: false, files: [(plan_file(arguments), source)], () => {
+    check(run_command(arguments))
+  })
+}
+
+fn plan_file(arguments: Str) -> Str { arguments.words().list()[1] }
+
+fn expect_table(given: plan.Plan, arguments: Str, expected: Str) {
+  with_plan(json.encode(given), arguments, answer => {
+    expect answer == CommandResult { stdout: expected }
+  })
+}
+
+// Expects the command to refuse the plan, and to name its file before the message.
+fn expect_mistake(source: Str, arguments: Str, message: Str) {
+  with_plan(source, arguments, answer => {
+    expect answer == refusal(1, "{plan_file(arguments)}: {message}")
+  })
 }
 
 test "grade lists each promise for both paths" with scenarios {
@@ -32,7 +54,7 @@ test "grade lists each promise for both paths" with scenarios {
     step-free: 2 comfortable, 0 tight, 0 slow, 3 broken
 
     """
-  with_tool(() => {
+  with_example(() => {
     expect run_command("grade plan.json") == CommandResult { stdout: expected }
   })
 }
@@ -46,7 +68,7 @@ test "transfers lists what each arrival could catch" with scenarios {
     IC5     58:00  RE12  7 > 12             2:15    11:00  13:00          no path        -      -
 
     """
-  with_tool(() => {
+  with_example(() => {
     expect run_command("transfers plan.json Olten") == CommandResult { stdout: expected }
     expect run_command("transfers plan.json Olten --from IC5") == CommandResult { stdout: expected }
     expect run_command("transfers plan.json Olten --from S8").stdout.lines().size == 1
@@ -68,13 +90,13 @@ test "retime lists the losses and then the gains" with scenarios {
     4 losses, 4 gains
 
     """
-  with_tool(() => {
+  with_example(() => {
     expect run_command("retime plan.json S8 --by 2") == CommandResult { stdout: expected }
   })
 }
 
 test "retime moves a train by minutes and seconds, in either direction" with scenarios {
-  with_tool(() => {
+  with_example(() => {
     expect run_command("retime plan.json S8 --by -1:30").stdout.ends_with("\n2 losses, 0 gains\n")
     expect run_command("retime plan.json S8 --by +0:01")
       == CommandResult { stdout: "0 losses, 0 gains\n" }
@@ -83,20 +105,20 @@ test "retime moves a train by minutes and seconds, in either direction" with sce
   })
 }
 
-// Runs a command that has to succeed, and returns the lines that it prints.
-fn printed(arguments: Str) -> List<Text> {
-  answer = run_command(arguments)
-  expect answer.exit_code == 0 and answer.stderr == ""
-  single_spaced(answer.stdout.lines().map(line => copy line))
+// Runs a command that has to succeed, and expects these lines from the `first` on, however they're
+// spaced.
+fn expect_lines(source: Str, arguments: Str, expected: [Text], first: Size = 0) {
+  with_plan(source, arguments, answer => {
+    expect answer.exit_code == 0 and answer.stderr == ""
+    expect single_spaced(answer.stdout.lines().map(line => copy line))[first..]
+      == single_spaced(expected)
+  })
 }
 
 fn single_spaced(lines: [Text]) -> List<Text> { lines.map(line => line.words().list().join(" ")) }
 
 test "every row that grade prints matches the model" (world: World) with scenarios {
-  with_tool(() => {
-    write_file("drawn.json", world.source())
-    expect printed("grade drawn.json")[1..] == single_spaced(world.printed_grades())
-  })
+  expect_lines(world.source(), "grade plan.json", world.printed_grades(), first: 1)
 }
 
 test "every row that transfers prints matches the model" (
@@ -105,11 +127,12 @@ test "every row that transfers prints matches the model" (
   feeder: model.Which?,
 ) with scenarios {
   filter: Text = if feeder is some(number) { "--from T{number}" } else { "" }
-  with_tool(() => {
-    write_file("drawn.json", world.source())
-    expect printed("transfers drawn.json S{station} {filter}")[1..]
-      == world.printed_transfers(station, feeder)
-  })
+  expect_lines(
+    world.source(),
+    "transfers plan.json S{station} {filter}",
+    world.printed_transfers(station, feeder),
+    first: 1,
+  )
 }
 
 test "every row that retime prints matches the model" (
@@ -126,10 +149,11 @@ test "every row that retime prints matches the model" (
       + ["", totals]
   }
 
-  with_tool(() => {
-    write_file("drawn.json", world.source())
-    expect printed("retime drawn.json T{train} --by {world.written_move(ticks)}") == expected
-  })
+  expect_lines(
+    world.source(),
+    "retime plan.json T{train} --by {world.written_move(ticks)}",
+    expected,
+  )
 }
 
 test "every row that holds prints matches the model" (world: World) with scenarios {
@@ -154,14 +178,11 @@ fn expect_model_holds(world: World) {
   }
 
   expected.push("{saved} saved, {risks.size} at risk")
-  with_tool(() => {
-    write_file("drawn.json", world.source())
-    expect printed("holds drawn.json") == single_spaced(expected)
-  })
+  expect_lines(world.source(), "holds plan.json", expected)
 }
 
 test "a request for something that isn't there exits with 2" with scenarios {
-  with_tool(() => {
+  with_example(() => {
     expect run_command("transfers x Olten") == refusal(2, `"x": no such file or folder`)
     expect run_command("retime plan.json S9 --by 1") == refusal(2, `there's no train "S9"`)
     expect run_command("transfers plan.json Bern") == refusal(2, `there's no station "Bern"`)
@@ -170,16 +191,16 @@ test "a request for something that isn't there exits with 2" with scenarios {
 }
 
 test "a mistake in the plan exits with 1, and says where it is" with scenarios {
-  with_tool(() => {
-    write_file("a.json", example.replace(`"platform": "12"`, `"platform": "13"`))
-    expect run_command("transfers a.json Olten")
-      == refusal(1, `a.json: train "RE12" at "Olten": there's no platform "13"`)
-    write_file("b.json", example.replace(`"departs": "11"`, `"departs": "11:60"`))
-    expect run_command("transfers b.json Olten") == refusal(
-      1,
-      `b.json: "trains[2].stops[0].departs": must be minutes, or minutes and seconds such as 28:30`,
-    )
-  })
+  expect_mistake(
+    example.replace(`"platform": "12"`, `"platform": "13"`),
+    "transfers plan.json Olten",
+    `train "RE12" at "Olten": there's no platform "13"`,
+  )
+  expect_mistake(
+    example.replace(`"departs": "11"`, `"departs": "11:60"`),
+    "transfers other.json Olten",
+    `"trains[2].stops[0].departs": must be minutes, or minutes and seconds such as 28:30`,
+  )
 }
 
 // Changes one byte of the example, or cuts it short there.
@@ -197,7 +218,7 @@ test "a damaged plan is answered or refused, and never causes a panic" (position
 }
 
 test "a reader that goes away ends the tool with 141" with scenarios {
-  with_tool(() => {
+  with_example(() => {
     process = start_command("transfers plan.json Olten")
     process.close_output()
     expect process.wait_for_exit(1m) == 141
@@ -218,14 +239,6 @@ fn at_aarau(feeders: [(Str, List<Offset>)], departs: Str) -> plan.Plan {
   given
 }
 
-// Runs a command on the plan, which it finds in the file that the command names.
-fn expect_table(given: plan.Plan, arguments: Str, expected: Str) {
-  with_tool(() => {
-    write_file(arguments.words().list()[1], json.encode(given))
-    expect run_command(arguments) == CommandResult { stdout: expected }
-  })
-}
-
 test "retime lists a slow connection that's no longer made as a loss" with scenarios {
   given = at_aarau([("10", List.filled(10, 300))], "21")
   expected = """
@@ -236,7 +249,7 @@ test "retime lists a slow connection that's no longer made as a loss" with scena
     2 losses, 0 gains
 
     """
-  expect_table(given, "retime aarau.json S3 --by -7", expected)
+  expect_table(given, "retime plan.json S3 --by -7", expected)
 }
 
 test "retime lists a tight connection that's no longer made as a loss" with scenarios {
@@ -249,7 +262,7 @@ test "retime lists a tight connection that's no longer made as a loss" with scen
     2 losses, 0 gains
 
     """
-  expect_table(given, "retime aarau.json S3 --by -1", expected)
+  expect_table(given, "retime plan.json S3 --by -1", expected)
 }
 
 test "retime lists a rescued connection as a gain, and says where there's no data" with scenarios {
@@ -264,7 +277,7 @@ test "retime lists a rescued connection as a gain, and says where there's no dat
     2 losses, 2 gains
 
     """
-  expect_table(given, "retime aarau.json S3 --by 3", expected)
+  expect_table(given, "retime plan.json S3 --by 3", expected)
 }
 
 test "with a limit of 0, retime ranks the grades however rarely a connection is made"
@@ -279,7 +292,7 @@ test "with a limit of 0, retime ranks the grades however rarely a connection is 
     0 losses, 2 gains
 
     """
-  expect_table(given, "retime aarau.json S3 --by -7", expected)
+  expect_table(given, "retime plan.json S3 --by -7", expected)
 }
 
 test "grade judges each path's count after the other reasons to be broken" with scenarios {
@@ -312,7 +325,7 @@ test "grade judges each path's count after the other reasons to be broken" with 
     step-free: 1 comfortable, 0 tight, 0 slow, 4 broken
 
     """
-  expect_table(given, "grade aarau.json", expected)
+  expect_table(given, "grade plan.json", expected)
 }
 
 test "grade doesn't round a count up to broken_below_percent" with scenarios {
@@ -329,7 +342,7 @@ test "grade doesn't round a count up to broken_below_percent" with scenarios {
     step-free: 0 comfortable, 1 tight, 0 slow, 1 broken
 
     """
-  expect_table(given, "grade aarau.json", expected)
+  expect_table(given, "grade plan.json", expected)
 }
 
 test "without broken_below_percent, grade uses min_made_percent if that's below 50" with scenarios {
@@ -352,16 +365,16 @@ test "without broken_below_percent, grade uses min_made_percent if that's below 
     step-free: 1 comfortable, 0 tight, 0 slow, 1 broken
 
     """
-  expect_table(given, "grade aarau.json", expected)
+  expect_table(given, "grade plan.json", expected)
 }
 
 test "a broken_below_percent above min_made_percent is a mistake in the plan" with scenarios {
   source = json.encode(at_aarau([("10", [0])], "15"))
-  with_tool(() => {
-    write_file("a.json", source.replace("1200", `1200,"broken_below_percent":91`))
-    expect run_command("grade a.json")
-      == refusal(1, `a.json: "criteria": broken_below_percent can't be above min_made_percent`)
-  })
+  expect_mistake(
+    source.replace("1200", `1200,"broken_below_percent":91`),
+    "grade plan.json",
+    `"criteria": broken_below_percent can't be above min_made_percent`,
+  )
 }
 
 // ## Holds
@@ -418,7 +431,7 @@ test "grade counts a hold for its own connection, and never in place of the walk
     step-free: 1 comfortable, 0 tight, 0 slow, 1 broken
 
     """
-  expect_table(given, "grade held.json", expected)
+  expect_table(given, "grade plan.json", expected)
 }
 
 test "retime counts a hold until the wait is shorter than the walk" with scenarios {
@@ -429,20 +442,18 @@ test "retime counts a hold until the wait is shorter than the walk" with scenari
     1 loss, 0 gains
 
     """
-  expect_table(one_hold(), "retime held.json S8 --by -1:01", expected)
+  expect_table(one_hold(), "retime plan.json S8 --by -1:01", expected)
 }
 
 test "a hold as long as the onward train's interval is a mistake in the plan" with scenarios {
   var given = two_holds_at_one_stop()
   given.promises[0].hold_seconds = 1800
-  with_tool(() => {
-    write_file("a.json", json.encode(given))
-    expect run_command("grade a.json") == refusal(
-      1,
-      `a.json: promise from "IC5" to "S8" at "Olten": `
-        + "hold_seconds has to be less than the onward train's interval, 1800 seconds",
-    )
-  })
+  expect_mistake(
+    json.encode(given),
+    "grade plan.json",
+    `promise from "IC5" to "S8" at "Olten": `
+      + "hold_seconds has to be less than the onward train's interval, 1800 seconds",
+  )
 }
 
 test "holds says how long a hold has to be where there's none" with scenarios {
@@ -465,12 +476,12 @@ test "holds says how long a hold has to be where there's none" with scenarios {
     0 saved, 0 at risk
 
     """
-  expect_table(given, "holds held.json", expected)
+  expect_table(given, "holds plan.json", expected)
 }
 
 test "holds leaves out a table with no rows" with scenarios {
   given = plan.Plan { ..one_hold(), promises: [promise("Zofingen", "S8", "S28")] }
-  expect_table(given, "holds held.json", "0 saved, 0 at risk\n")
+  expect_table(given, "holds plan.json", "0 saved, 0 at risk\n")
 }
 
 test "holds shows what a hold saves, and what it risks at the next stop" with scenarios {
@@ -487,7 +498,7 @@ test "holds shows what a hold saves, and what it risks at the next stop" with sc
     1 saved, 2 at risk
 
     """
-  expect_table(one_hold(), "holds held.json", expected)
+  expect_table(one_hold(), "holds plan.json", expected)
 }
 
 test "holds takes the longest hold at a stop, even one that helps nobody" with scenarios {
@@ -506,7 +517,7 @@ test "holds takes the longest hold at a stop, even one that helps nobody" with s
     1 saved, 2 at risk
 
     """
-  expect_table(two_holds_at_one_stop(), "holds held.json", expected)
+  expect_table(two_holds_at_one_stop(), "holds plan.json", expected)
 }
 
 test "holds follows a train's lateness down the line, to a stop with no data" with scenarios {
@@ -555,7 +566,7 @@ test "holds follows a train's lateness down the line, to a stop with no data" wi
     4 saved, 4 at risk
 
     """
-  expect_table(given, "holds held.json", expected)
+  expect_table(given, "holds plan.json", expected)
 }
 
 // ## Change times
@@ -593,7 +604,7 @@ test "grade uses the change time on both paths, and on one platform" with scenar
     step-free: 1 comfortable, 1 tight, 0 slow, 2 broken
 
     """
-  expect_table(given, "grade change.json", expected)
+  expect_table(given, "grade plan.json", expected)
 }
 
 test "grade counts delays against a change time, at its own station alone" with scenarios {
@@ -627,9 +638,8 @@ test "grade counts delays against a change time, at its own station alone" with 
     step-free: 2 comfortable, 1 tight, 0 slow, 0 broken
 
     """
-  with_tool(() => {
-    write_file("change.json", source)
-    expect run_command("grade change.json") == CommandResult { stdout: expected }
+  with_plan(source, "grade plan.json", answer => {
+    expect answer == CommandResult { stdout: expected }
   })
 }
 
@@ -661,7 +671,7 @@ test "a change time never shortens a walk, and never makes a path" with scenario
     step-free: 0 comfortable, 1 tight, 0 slow, 2 broken
 
     """
-  expect_table(given, "grade change.json", expected)
+  expect_table(given, "grade plan.json", expected)
 }
 
 test "transfers gives the first run that leaves once the change time is up" with scenarios {
@@ -679,7 +689,7 @@ test "transfers gives the first run that leaves once the change time is up" with
     IC1     57:00  S4  1 > 1              4:00    15:00  18:00             4:00    15:00  18:00
 
     """
-  expect_table(plan_of([published("Aarau", 240)], trains), "transfers change.json Aarau", expected)
+  expect_table(plan_of([published("Aarau", 240)], trains), "transfers plan.json Aarau", expected)
 }
 
 test "retime judges by the change time" with scenarios {
@@ -702,7 +712,7 @@ test "retime judges by the change time" with scenarios {
     2 losses, 2 gains
 
     """
-  expect_table(given, "retime change.json S1 --by -1:30", expected)
+  expect_table(given, "retime plan.json S1 --by -1:30", expected)
 }
 
 test "holds judges what's needed and what's at risk by each station's change time" with scenarios {
@@ -739,18 +749,18 @@ test "holds judges what's needed and what's at risk by each station's change tim
     2 saved, 2 at risk
 
     """
-  expect_table(given, "holds change.json", expected)
+  expect_table(given, "holds plan.json", expected)
 }
 
 test "a change time that's negative or isn't a number is a mistake in the plan" with scenarios {
   (written, message) =
     each(("-1", "must be at least 0, and not too large"), (`"4:00"`, "must be a whole number"))
   source = json.encode(plan_of([published("Aarau", 240)], []))
-  with_tool(() => {
-    write_file("a.json", source.replace("240", written))
-    expect run_command("grade a.json")
-      == refusal(1, `a.json: "stations[0].change_seconds": ` + message)
-  })
+  expect_mistake(
+    source.replace("240", written),
+    "grade plan.json",
+    `"stations[0].change_seconds": ` + message,
+  )
 }
 
 // ## Promises that overlap
@@ -778,7 +788,7 @@ test "grade lists a change once, and only that arrival gets its hold" with scena
     step-free: 1 comfortable, 0 tight, 0 slow, 1 broken
 
     """
-  expect_table(promised_again(), "grade again.json", expected)
+  expect_table(promised_again(), "grade plan.json", expected)
 }
 
 test "retime lists no gain for a change that another promise's hold saves" with scenarios {
@@ -790,7 +800,7 @@ test "retime lists no gain for a change that another promise's hold saves" with 
     0 losses, 2 gains
 
     """
-  expect_table(promised_again(), "retime again.json S1 --by 1", expected)
+  expect_table(promised_again(), "retime plan.json S1 --by 1", expected)
 }
 
 test "holds lists a change where it's first promised, with its longest hold" with scenarios {
@@ -828,7 +838,7 @@ test "holds lists a change where it's first promised, with its longest hold" wit
     4 saved, 2 at risk
 
     """
-  expect_table(given, "holds again.json", expected)
+  expect_table(given, "holds plan.json", expected)
 }
 
 test "two calls of a feeder in the same second remain two arrivals" with scenarios {
@@ -864,7 +874,7 @@ test "two calls of a feeder in the same second remain two arrivals" with scenari
     step-free: 3 comfortable, 1 tight, 0 slow, 0 broken
 
     """
-  expect_table(given, "grade again.json", expected)
+  expect_table(given, "grade plan.json", expected)
 }
 
 // ## How long a train may stand
@@ -877,15 +887,13 @@ test "a train that leaves before it arrives is a mistake in the plan" with scena
     ],
     [promise("Aarau", "IC1", "S1")],
   )
-  arguments = each("grade a.json", "holds a.json", "retime a.json S1 --by 1")
-  with_tool(() => {
-    write_file("a.json", json.encode(given))
-    expect run_command(arguments) == refusal(
-      1,
-      `a.json: train "S1" at "Aarau": it arrives at 10:00 and departs at 9:00, `
-        + "so it would stand for more than half the period",
-    )
-  })
+  arguments = each("grade plan.json", "holds plan.json", "retime plan.json S1 --by 1")
+  expect_mistake(
+    json.encode(given),
+    arguments,
+    `train "S1" at "Aarau": it arrives at 10:00 and departs at 9:00, `
+      + "so it would stand for more than half the period",
+  )
 }
 
 test "a stand of a second over half the period is a mistake, even with no promise" with scenarios {
@@ -898,14 +906,12 @@ test "a stand of a second over half the period is a mistake, even with no promis
     period: "30",
   )
 
-  with_tool(() => {
-    write_file("a.json", json.encode(given))
-    expect run_command("transfers a.json Aarau") == refusal(
-      1,
-      `a.json: train "S1" at "Aarau": it arrives at 0:00 and departs at 15:01, `
-        + "so it would stand for more than half the period",
-    )
-  })
+  expect_mistake(
+    json.encode(given),
+    "transfers plan.json Aarau",
+    `train "S1" at "Aarau": it arrives at 0:00 and departs at 15:01, `
+      + "so it would stand for more than half the period",
+  )
 }
 
 test "a train may stand for half the period, or for longer as two stops" with scenarios {
@@ -938,5 +944,5 @@ test "a train may stand for half the period, or for longer as two stops" with sc
     step-free: 5 comfortable, 0 tight, 0 slow, 0 broken
 
     """
-  expect_table(given, "grade stands.json", expected)
+  expect_table(given, "grade plan.json", expected)
 }
