@@ -40,38 +40,40 @@ test "the longest walkways add up exactly" {
 }
 
 type Place = Int where 0 <= it < 5
-data Link { from: Place, to: Place, time: u8, is_step_free: Bool, is_one_way: Bool }
+
+// A walkway between few enough places that generated ones often meet.
+data DrawnWalkway { from: Place, to: Place, time: u8, is_step_free: Bool, is_one_way: Bool }
 
 // Tries every path of up to `hops` walkways.
-fn quickest_by_search(links: [Link], from: Int, to: Int, hops: Int) -> Int? {
+fn quickest_by_search(drawn: [DrawnWalkway], from: Int, to: Int, hops: Int) -> Int? {
   if from == to { return 0 }
   if hops == 0 { return none }
   [0, 1, 2, 3, 4]
     .filter_map(next => {
-      first = try links
+      first = try drawn
         .filter(
-          l => (l.from, l.to) == (from, next) or not l.is_one_way and (l.to, l.from) == (from, next)
+          w => (w.from, w.to) == (from, next) or not w.is_one_way and (w.to, w.from) == (from, next)
         )
-        .map(l => Int(l.time))
+        .map(w => Int(w.time))
         .min()
-      first + try quickest_by_search(links, next, to, hops - 1)
+      first + try quickest_by_search(drawn, next, to, hops - 1)
     })
     .min()
 }
 
-test "walking times match a search of every path" (links: List<Link>) {
-  layout = Layout.new(3, 5, links.map(l => Walkway {
-    from: l.from,
-    to: l.to,
-    time: l.time,
-    is_step_free: l.is_step_free,
-    is_one_way: l.is_one_way,
+test "walking times match a search of every path" (drawn: List<DrawnWalkway>) {
+  layout = Layout.new(3, 5, drawn.map(w => Walkway {
+    from: w.from,
+    to: w.to,
+    time: w.time,
+    is_step_free: w.is_step_free,
+    is_one_way: w.is_one_way,
   }))
 
-  level = links.filter(link => link.is_step_free)
+  level = drawn.filter(way => way.is_step_free)
   for from in 0..3 {
     for to in 0..3 {
-      expect layout.walk_time(from, to, :stairs) == quickest_by_search(links, from, to, 4)
+      expect layout.walk_time(from, to, :stairs) == quickest_by_search(drawn, from, to, 4)
       expect layout.walk_time(from, to, :step_free) == quickest_by_search(level, from, to, 4)
     }
   }

@@ -123,8 +123,8 @@ test "every row that grade prints matches the model" (world: World) with scenari
 
 test "every row that transfers prints matches the model" (
   world: World,
-  station: model.Stop,
-  feeder: model.Which?,
+  station: model.StationNumber,
+  feeder: model.TrainNumber?,
 ) with scenarios {
   filter: Text = if feeder is some(number) { "--from T{number}" } else { "" }
   expect_lines(
@@ -137,7 +137,7 @@ test "every row that transfers prints matches the model" (
 
 test "every row that retime prints matches the model" (
   world: World,
-  train: model.Which,
+  train: model.TrainNumber,
   ticks: model.Move,
 ) with scenarios {
   (losses, gains) = world.printed_effects(train, ticks)

@@ -26,9 +26,19 @@ pub type Move = Int where -30 <= it <= 30
 type Hold = Int where 0 <= it <= 12
 type ChangeTime = Int where 0 <= it <= 14
 type Delay = Int where -6 <= it <= 6
-pub type Stop = Int where 0 <= it < 2   // One of two stations.
-pub type Which = Int where 0 <= it < 3  // One of three trains, or of three platforms.
-type Place = Int where 0 <= it < 5      // The platforms, and then two other places.
+pub type StationNumber = Int where 0 <= it < 2
+pub type TrainNumber = Int where 0 <= it < 3
+type Platform = Int where 0 <= it < 3
+type Place = Int where 0 <= it < 5  // The platforms, and then two other places.
+
+// A list of moves says how many ticks later each of the three trains runs. This one moves none.
+const unmoved: [Move; 3] = [0; 3]
+
+fn moving(train: TrainNumber, ticks: Move) -> [Move; 3] {
+  var moves = unmoved
+  moves[train] = ticks
+  moves
+}
 
 table Repeat | ticks: Int {
   once       | 12
@@ -40,9 +50,9 @@ type Kind = through | ends | starts
 
 // A plan is refused if a call stands for more than half the period, which timetable.tests tries.
 data Call {
-  station: Stop,
+  station: StationNumber,
   kind: Kind,
-  platform: Which,
+  platform: Platform,
   arrives: Written,
   departs: Written,
   delays: List<Delay>,
@@ -52,7 +62,7 @@ data Call {
 type Calls = List<Call> where 1 <= it.size <= 4
 
 data Line { repeat: Repeat, calls: Calls }
-data Link { from: Place, to: Place, ticks: Few, step_free: Bool, one_way: Bool }
+data Walkway { from: Place, to: Place, ticks: Few, step_free: Bool, one_way: Bool }
 data Promise { station: Int, from: Int, to: Int, arrives: Int?, hold: Int }
 
 // Promises one of the connections again, with a hold. It may pick its arrival, written some periods
@@ -65,7 +75,7 @@ type Extras = List<Extra> where it.size <= 4
 pub data World {
   scale: Scale,
   lines: [Line; 3],
-  links: [List<Link>; 2],
+  walkways: [List<Walkway>; 2],
   change_times: [ChangeTime?; 2],
   extras: Extras,
   min_spare: Few,
@@ -91,9 +101,9 @@ pub fn HeldWorld.world(self) -> World {
     ]
   }
 
-  for edit links in world.links {
-    links.push(Link { from: 0, to: 1, ticks: 1, step_free: true, one_way: false })
-    links.push(Link { from: 1, to: 2, ticks: 1, step_free: false, one_way: false })
+  for edit walkways in world.walkways {
+    walkways.push(Walkway { from: 0, to: 1, ticks: 1, step_free: true, one_way: false })
+    walkways.push(Walkway { from: 1, to: 2, ticks: 1, step_free: false, one_way: false })
   }
 
   world
@@ -133,12 +143,12 @@ fn World.plan(self, promises: [Promise]) -> Plan {
 }
 
 fn World.station(self, number: Int) -> plan.Station {
-  walkways = @links[number].filter(link => link.from != link.to).map(link => plan.Walkway {
-    from: "P{link.from}",
-    to: "P{link.to}",
-    seconds: @seconds(link.ticks),
-    step_free: link.step_free,
-    one_way: link.one_way,
+  walkways = @walkways[number].filter(way => way.from != way.to).map(way => plan.Walkway {
+    from: "P{way.from}",
+    to: "P{way.to}",
+    seconds: @seconds(way.ticks),
+    step_free: way.step_free,
+    one_way: way.one_way,
   })
 
   plan.Station {
@@ -243,7 +253,7 @@ fn World.allows(self, promise: Promise) -> Bool {
 }
 
 // The station's change time takes the place of the walk, if the passenger can walk it in that time.
-fn World.walk(self, route: Route, access: Access) -> Int? {
+fn World.time_to_change(self, route: Route, access: Access) -> Int? {
   on_foot = @quickest_path(route, access)
   published = @change_times[route.from.call.station] else return on_foot
   if on_foot is some(ticks) and ticks <= published { published } else { on_foot }
@@ -252,9 +262,9 @@ fn World.walk(self, route: Route, access: Access) -> Int? {
 // With five places, the quickest path has at most four walkways.
 fn World.quickest_path(self, route: Route, access: Access) -> Int? {
   var hops = List<(Int, Int, Int)>()
-  for link in @links[route.from.call.station].filter(link => link.step_free or access == :stairs) {
-    hops.push((link.from, link.to, link.ticks))
-    if not link.one_way { hops.push((link.to, link.from, link.ticks)) }
+  for way in @walkways[route.from.call.station].filter(way => way.step_free or access == :stairs) {
+    hops.push((way.from, way.to, way.ticks))
+    if not way.one_way { hops.push((way.to, way.from, way.ticks)) }
   }
 
   var best: List<Int?> = [none, none, none, none, none]
@@ -275,17 +285,16 @@ data Label { station: Int, trains: (Int, Int), platforms: (Int, Int), arrives: I
 data Verdict {
   label: Label,
   wait: Int,
-  walk: Int?,
+  time_to_change: Int?,
   made: Int,
   samples: Int,
   grade: Grade,
   why: Text,
 }
 
-data Catch { label: Label, walk: Int?, wait: Int? }
+data Catch { label: Label, time_to_change: Int?, wait: Int? }
 
-// `moves` has each train's retiming.
-fn World.label(self, route: Route, moves: [Int]) -> Label {
+fn World.label(self, route: Route, moves: [Move; 3]) -> Label {
   Label {
     station: route.from.call.station,
     trains: (route.from.train, route.to),
@@ -294,29 +303,29 @@ fn World.label(self, route: Route, moves: [Int]) -> Label {
   }
 }
 
-// Counts the ticks from the arrival until the onward train leaves with the passenger there.
-fn World.wait(self, route: Route, moves: [Int], walk: Int) -> Int {
+// Counts the ticks from the arrival until the onward train leaves, which is at least `earliest`.
+fn World.wait(self, route: Route, moves: [Move; 3], earliest: Int) -> Int {
   arrives = route.from.planned + moves[route.from.train]
   departs = route.onward.departs + moves[route.to]
-  var ticks = walk
+  var ticks = earliest
   while (arrives + ticks - departs) % @lines[route.to].repeat.ticks != 0 { ticks += 1 }
   ticks
 }
 
 // The verdicts are in the plan's order.
-fn World.verdicts(self, promises: [Promise], moves: [Int], access: Access) -> List<Verdict> {
+fn World.verdicts(self, promises: [Promise], moves: [Move; 3], access: Access) -> List<Verdict> {
   @changes(promises).map(route => @verdict(route, moves, access, route.from.call.delays))
 }
 
-fn World.verdict(self, route: Route, moves: [Int], access: Access, delays: [Int]) -> Verdict {
-  wait = @wait(route, moves, walk: 0)
-  walk = @walk(route, access)
-  missed = delays.count(delay => is_missed(wait, walk, route.hold, delay))
-  (grade, why) = @grade(wait, walk, missed, delays.size)
+fn World.verdict(self, route: Route, moves: [Move; 3], access: Access, delays: [Int]) -> Verdict {
+  wait = @wait(route, moves, earliest: 0)
+  needed = @time_to_change(route, access)
+  missed = delays.count(delay => is_missed(wait, needed, route.hold, delay))
+  (grade, why) = @grade(wait, needed, missed, delays.size)
   Verdict {
     label: @label(route, moves),
     wait: @seconds(wait),
-    walk: walk.map(ticks => @seconds(ticks)),
+    time_to_change: needed.map(ticks => @seconds(ticks)),
     made: delays.size - missed,
     samples: delays.size,
     grade,
@@ -327,12 +336,12 @@ fn World.verdict(self, route: Route, moves: [Int], access: Access, delays: [Int]
 // Tries longer and longer holds. The answer is in ticks.
 fn World.needs(self, route: Route, access: Access) -> Int? {
   delays = route.from.call.delays
-  if delays.is_empty() or @wait(route, [0, 0, 0], walk: 0) < try @walk(route, access) {
+  if delays.is_empty() or @wait(route, unmoved, earliest: 0) < try @time_to_change(route, access) {
     return none
   }
 
   var hold = 0
-  while @verdict(Route { ..route, hold }, [0, 0, 0], access, delays).made * 100
+  while @verdict(Route { ..route, hold }, unmoved, access, delays).made * 100
       < @min_made * delays.size {
     hold += 1
   }
@@ -355,35 +364,35 @@ fn World.late(self, run: Run) -> Int {
   worst
 }
 
-fn is_missed(wait: Int, path: Int?, hold: Int, delay: Int) -> Bool {
-  walk = path else return true
-  leaves = if wait < walk { wait } else { wait + hold }
-  delay + walk > leaves
+fn is_missed(wait: Int, time_to_change: Int?, hold: Int, delay: Int) -> Bool {
+  needed = time_to_change else return true
+  leaves = if wait < needed { wait } else { wait + hold }
+  delay + needed > leaves
 }
 
-fn World.grade(self, wait: Int, path: Int?, missed: Int, samples: Int) -> (Grade, Text) {
-  walk = path else return (:broken, "no path")
-  if walk > wait { return (:broken, "shorter than the walk") }
+fn World.grade(self, wait: Int, time_to_change: Int?, missed: Int, samples: Int) -> (Grade, Text) {
+  needed = time_to_change else return (:broken, "no path")
+  if needed > wait { return (:broken, "shorter than the walk") }
   if wait > 2 * @slow_after + @slow_for { return (:broken, "wait over the limit") }
   least_made = @broken_below else min(@min_made, 50)
   if missed * 100 > (100 - least_made) * samples { return (:broken, "too rarely made") }
   if wait > 2 * @slow_after { return (:slow, "long wait") }
-  if wait - walk < @min_spare { return (:tight, "little time to spare") }
+  if wait - needed < @min_spare { return (:tight, "little time to spare") }
   if missed * 100 > (100 - @min_made) * samples { return (:tight, "often missed") }
   (:comfortable, "")
 }
 
 // The catches are in order of arrival, and then in the plan's order.
-fn World.catches(self, station: Int, moves: [Int], access: Access) -> List<Catch> {
+fn World.catches(self, station: Int, moves: [Move; 3], access: Access) -> List<Catch> {
   [0, 1, 2]
     .flat_map(train => @arrivals(train, station))
     .flat_map(run => [0, 1, 2].filter(to => to != run.train).flat_map(to => @routes_from(run, to)))
     .map(route => {
-      walk = @walk(route, access)
+      needed = @time_to_change(route, access)
       Catch {
         label: @label(route, moves),
-        walk: walk.map(ticks => @seconds(ticks)),
-        wait: walk.map(ticks => @seconds(@wait(route, moves, ticks))),
+        time_to_change: needed.map(ticks => @seconds(ticks)),
+        wait: needed.map(ticks => @seconds(@wait(route, moves, ticks))),
       }
     })
     .sorted_by(found => found.label.arrives)
@@ -394,8 +403,8 @@ fn World.catches(self, station: Int, moves: [Int], access: Access) -> List<Catch
 pub fn World.source(self) -> Text { json.encode(@plan(@promises())) }
 
 pub fn World.printed_grades(self) -> List<Text> {
-  stairs = @verdicts(@promises(), [0, 0, 0], :stairs)
-  step_free = @verdicts(@promises(), [0, 0, 0], :step_free)
+  stairs = @verdicts(@promises(), unmoved, :stairs)
+  step_free = @verdicts(@promises(), unmoved, :step_free)
   var lines = List<Text>()
   for i in 0..stairs.size {
     lines.push(@grade_line(stairs[i], "stairs"))
@@ -406,10 +415,10 @@ pub fn World.printed_grades(self) -> List<Text> {
 }
 
 fn World.grade_line(self, verdict: Verdict, path: Str) -> Text {
-  Verdict { label, wait, walk, made, samples, grade, why } = verdict
-  walked: Text = if walk is some(seconds) { duration(seconds) } else { "-" }
+  Verdict { label, wait, time_to_change, made, samples, grade, why } = verdict
+  needed: Text = if time_to_change is some(seconds) { duration(seconds) } else { "-" }
   record: Text = if samples == 0 { "no data" } else { "{made}/{samples}" }
-  "{@heading(label)} {@time_of_period(label.arrives + wait)} {duration(wait)} {path} {walked} {record} {grade} {why}"
+  "{@heading(label)} {@time_of_period(label.arrives + wait)} {duration(wait)} {path} {needed} {record} {grade} {why}"
 }
 
 fn totals(verdicts: [Verdict]) -> Text {
@@ -418,9 +427,9 @@ fn totals(verdicts: [Verdict]) -> Text {
     .join(", ")
 }
 
-pub fn World.printed_transfers(self, station: Stop, feeder: Which?) -> List<Text> {
-  stairs = @catches(station, [0, 0, 0], :stairs)
-  step_free = @catches(station, [0, 0, 0], :step_free)
+pub fn World.printed_transfers(self, station: StationNumber, feeder: TrainNumber?) -> List<Text> {
+  stairs = @catches(station, unmoved, :stairs)
+  step_free = @catches(station, unmoved, :step_free)
   var lines = List<Text>()
   for i, found in stairs {
     Label { trains: (from, to), platforms, arrives, .. } = found.label
@@ -433,14 +442,14 @@ pub fn World.printed_transfers(self, station: Stop, feeder: Which?) -> List<Text
 }
 
 fn World.catch_words(self, found: Catch) -> Text {
-  (some(walk), some(wait)) = (found.walk, found.wait) else return "no path - -"
-  "{duration(walk)} {@time_of_period(found.label.arrives + wait)} {duration(wait)}"
+  (some(needed), some(wait)) = (found.time_to_change, found.wait) else return "no path - -"
+  "{duration(needed)} {@time_of_period(found.label.arrives + wait)} {duration(wait)}"
 }
 
 // Returns the losses and then the gains.
-pub fn World.printed_effects(self, train: Which, ticks: Move) -> (List<Text>, List<Text>) {
-  moves = List.filled_by(3, i => if i == train { ticks } else { 0 })
-  before = [Access.stairs, :step_free].map(access => @verdicts(@promises(), [0, 0, 0], access))
+pub fn World.printed_effects(self, train: TrainNumber, ticks: Move) -> (List<Text>, List<Text>) {
+  moves = moving(train, ticks)
+  before = [Access.stairs, :step_free].map(access => @verdicts(@promises(), unmoved, access))
   after = [Access.stairs, :step_free].map(access => @verdicts(@promises(), moves, access))
   var losses = List<Text>(), gains = List<Text>()
   for i in 0..before[0].size {
@@ -470,8 +479,8 @@ pub fn World.printed_benefits(self) -> (List<Text>, Int) {
     for (access, path) in [(Access.stairs, "stairs"), (:step_free, "step-free")] {
       needs = @needs(route, access)
       if route.hold == 0 and (needs is none or needs == 0) { continue }
-      was = @verdict(Route { ..route, hold: 0 }, [0, 0, 0], access, route.from.call.delays)
-      now = @verdict(route, [0, 0, 0], access, route.from.call.delays)
+      was = @verdict(Route { ..route, hold: 0 }, unmoved, access, route.from.call.delays)
+      now = @verdict(route, unmoved, access, route.from.call.delays)
       needed: Text = if needs is some(ticks) { duration(@seconds(ticks)) } else { "-" }
       holds = "{duration(@seconds(route.hold))} {needed}"
       lines.push("{@heading(was.label)} {path} {holds} {comparison(was, now)}")
@@ -489,8 +498,8 @@ pub fn World.printed_risks(self) -> List<Text> {
     var delays = route.from.call.delays.map(delay => Int(delay))
     if delays.is_empty() { delays.push(0) }
     for (access, path) in [(Access.stairs, "stairs"), (:step_free, "step-free")] {
-      was = @verdict(route, [0, 0, 0], access, delays)
-      now = @verdict(route, [0, 0, 0], access, delays.map(delay => delay + late))
+      was = @verdict(route, unmoved, access, delays)
+      now = @verdict(route, unmoved, access, delays.map(delay => delay + late))
       if Int(now.grade) <= Int(was.grade) { continue }
       lines.push("{@heading(was.label)} {path} {duration(@seconds(late))} {comparison(was, now)}")
     }
@@ -543,7 +552,7 @@ fn verdict_of(timetable: Timetable, graded: Graded, access: Access) -> Verdict {
   Verdict {
     label: label_of(timetable, connection.station, connection.from, connection.to),
     wait: graded.wait,
-    walk: assessment.walk,
+    time_to_change: assessment.walk,
     made: assessment.made,
     samples: assessment.samples,
     grade: graded.grade(access),
@@ -589,7 +598,7 @@ fn expect_model_promises(world: World, station: Int, from: Int, to: Int, hold: H
     }
 
     expect world.allows(promise)
-    expect verdicts_of(timetable, :stairs) == world.verdicts([promise], [0, 0, 0], :stairs)
+    expect verdicts_of(timetable, :stairs) == world.verdicts([promise], unmoved, :stairs)
   }
 }
 
@@ -599,16 +608,21 @@ test "the trains that are caught match the model" (world: World, moves: [Move; 3
     found = transfers.at_station(timetable, station).map(transfer => {
       caught = if access == :stairs { transfer.stairs } else { transfer.step_free }
       label = label_of(timetable, station, transfer.from, transfer.to)
-      Catch { label, walk: caught?.walk, wait: caught?.wait }
+      Catch { label, time_to_change: caught?.walk, wait: caught?.wait }
     })
 
     expect found == world.catches(Int(station), moves, access)
   }
 }
 
-test "gains and losses match the model" (world: World, train: Which, ticks: Move, access: Access) {
-  moves = List.filled_by(3, i => if i == train { ticks } else { 0 })
-  before = world.verdicts(world.promises(), [0, 0, 0], access)
+test "gains and losses match the model" (
+  world: World,
+  train: TrainNumber,
+  ticks: Move,
+  access: Access,
+) {
+  moves = moving(train, ticks)
+  before = world.verdicts(world.promises(), unmoved, access)
   after = world.verdicts(world.promises(), moves, access)
   both = List.filled_by(before.size, i => (before[i], after[i]))
 
@@ -650,7 +664,7 @@ test "no grade depends on how often a promise is given, or in what order" (held:
 
 // ## Change times
 // These compare the library's answers with and without one, and don't use the model's.
-fn World.publishing(self, station: Stop, ticks: ChangeTime?) -> World {
+fn World.publishing(self, station: StationNumber, ticks: ChangeTime?) -> World {
   var world = self
   world.change_times[station] = ticks
   world
@@ -658,7 +672,7 @@ fn World.publishing(self, station: Stop, ticks: ChangeTime?) -> World {
 
 test "a change time improves no grade or count, and no shorter wait is accepted" (
   held: HeldWorld,
-  station: Stop,
+  station: StationNumber,
   ticks: ChangeTime,
   access: Access,
 ) {
@@ -674,7 +688,7 @@ test "a change time improves no grade or count, and no shorter wait is accepted"
 
 test "a change time changes no answer at another station, even in the worst case" (
   held: HeldWorld,
-  station: Stop,
+  station: StationNumber,
   ticks: ChangeTime,
 ) {
   before = held.world().timetable()
@@ -730,7 +744,7 @@ test "writing every time later leaves each connection its own grade" (
 
 test "retiming a train grades as writing its times later would" (
   world: World,
-  train: Which,
+  train: TrainNumber,
   seconds: u16,
   access: Access,
 ) {
