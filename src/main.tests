@@ -1,7 +1,8 @@
 // These tests run the real main on a simulated machine.
 import json
 import server/scenarios { CommandResult, run_command, start_command }
-import ./model { HeldWorld, World }
+import ./model
+import ./model/worlds { HeldWorld, Move, StationNumber, TrainNumber, World }
 import ./samples { lift, one_platform, plan_of, promise, stairs, stop, train, two_platforms }
 
 const example: Str = embed "../examples/mittelland.json"
@@ -118,29 +119,29 @@ fn expect_lines(source: Str, arguments: Str, expected: [Text], first: Size = 0) 
 fn single_spaced(lines: [Text]) -> List<Text> { lines.map(line => line.words().list().join(" ")) }
 
 test "every row that grade prints matches the model" (world: World) with scenarios {
-  expect_lines(world.source(), "grade plan.json", world.printed_grades(), first: 1)
+  expect_lines(world.source(), "grade plan.json", model.printed_grades(world), first: 1)
 }
 
 test "every row that transfers prints matches the model" (
   world: World,
-  station: model.StationNumber,
-  feeder: model.TrainNumber?,
+  station: StationNumber,
+  feeder: TrainNumber?,
 ) with scenarios {
   filter: Text = if feeder is some(number) { "--from T{number}" } else { "" }
   expect_lines(
     world.source(),
     "transfers plan.json S{station} {filter}",
-    world.printed_transfers(station, feeder),
+    model.printed_transfers(world, station, feeder),
     first: 1,
   )
 }
 
 test "every row that retime prints matches the model" (
   world: World,
-  train: model.TrainNumber,
-  ticks: model.Move,
+  train: TrainNumber,
+  ticks: Move,
 ) with scenarios {
-  (losses, gains) = world.printed_effects(train, ticks)
+  (losses, gains) = model.printed_effects(world, train, ticks)
   totals = "{losses.size.with_noun("loss", "losses")}, {gains.size.with_noun("gain", "gains")}"
   var expected: List<Text> = [totals]
   if losses.size + gains.size > 0 {
@@ -151,7 +152,7 @@ test "every row that retime prints matches the model" (
 
   expect_lines(
     world.source(),
-    "retime plan.json T{train} --by {world.written_move(ticks)}",
+    "retime plan.json T{train} --by {model.written_move(world, ticks)}",
     expected,
   )
 }
@@ -166,13 +167,13 @@ test "every row that holds prints matches the model, where holds matter" (busy: 
 }
 
 fn expect_model_holds(world: World) {
-  (benefits, saved) = world.printed_benefits()
+  (benefits, saved) = model.printed_benefits(world)
   var expected = List<Text>()
   if not benefits.is_empty() {
     expected += ["station from arrives to path hold needs made grade why"] + benefits + [""]
   }
 
-  risks = world.printed_risks()
+  risks = model.printed_risks(world)
   if not risks.is_empty() {
     expected += ["at risk:", "station from arrives to path late made grade why"] + risks + [""]
   }

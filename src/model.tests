@@ -1,238 +1,19 @@
 // Compares the whole library, from a plan to its answers, with a model that watches the station
-// clock tick by tick. The period is 12 ticks, so that ties and wrapping are common.
-import json
+// clock tick by tick.
 import ./connections { Graded }
-import ./grading { Criteria, Grade }
+import ./grading { Grade }
 import ./layout { Access }
-import ./plan { Interval, Plan, Time }
+import ./plan { Plan }
 import ./retiming { Change }
 import ./timetable { Arrival, Departure, StationId, Timetable, TrainId }
 import ./transfers
 import ./holds
-
-const period = 12
-
-// The period's length, and so how many seconds a tick stands for.
-table Scale | tick: Int {
-  seconds   | 1
-  hour      | 300
-  two_hours | 600
-  day       | 7200
-}
-
-type Few = Int where 0 <= it <= 4
-type Written = Int where 0 <= it <= 30
-pub type Move = Int where -30 <= it <= 30
-type Hold = Int where 0 <= it <= 12
-type ChangeTime = Int where 0 <= it <= 14
-type Delay = Int where -6 <= it <= 6
-pub type StationNumber = Int where 0 <= it < 2
-pub type TrainNumber = Int where 0 <= it < 3
-type Platform = Int where 0 <= it < 3
-type Place = Int where 0 <= it < 5  // The platforms, and then two other places.
-
-// A list of moves says how many ticks later each of the three trains runs. This one moves none.
-const unmoved: [Move; 3] = [0; 3]
-
-fn moving(train: TrainNumber, ticks: Move) -> [Move; 3] {
-  var moves = unmoved
-  moves[train] = ticks
-  moves
-}
-
-table Repeat | ticks: Int {
-  once       | 12
-  twice      | 6
-  thrice     | 4
-}
-
-type Kind = through | ends | starts
-
-// A plan is refused if a call stands for more than half the period, which timetable.tests tries.
-data Call {
-  station: StationNumber,
-  kind: Kind,
-  platform: Platform,
-  arrives: Written,
-  departs: Written,
-  delays: List<Delay>,
-  recovery: Few,
-} where (departs - arrives).floor_mod(period) <= period / 2
-
-type Calls = List<Call> where 1 <= it.size <= 4
-
-data Line { repeat: Repeat, calls: Calls }
-data Walkway { from: Place, to: Place, ticks: Few, step_free: Bool, one_way: Bool }
-data Promise { station: Int, from: Int, to: Int, arrives: Int?, hold: Int }
-
-// Promises one of the connections again, with a hold. It may pick its arrival, written some periods
-// late.
-data Extra { connection: u8, periods_late: Few?, hold: Hold }
-
-type Extras = List<Extra> where it.size <= 4
-
-// Three trains, each of which is promised a connection to the others wherever that's allowed.
-pub data World {
-  scale: Scale,
-  lines: [Line; 3],
-  walkways: [List<Walkway>; 2],
-  change_times: [ChangeTime?; 2],
-  extras: Extras,
-  min_spare: Few,
-  min_made: grading.Percent,
-  slow_after: Few,
-  slow_for: Few,
-  broken_below: grading.Percent?,
-} where (broken_below else 0) <= min_made
-
-// Few worlds have a hold that changes a grade. So in this one every train runs through both
-// stations and back to the first, most connections can be made, and four promises have holds.
-pub data HeldWorld { base: World, calls: [[Call; 3]; 3], holds: [Extra; 4] }
-
-pub fn HeldWorld.world(self) -> World {
-  var world = World { ..@base, slow_after: 3, slow_for: 4 }
-  world.extras = @holds.map(extra => extra)
-  for edit published in world.change_times { published = published.map(ticks => ticks % 3) }
-  for train, [first, second, last] in @calls {
-    world.lines[train].calls = [
-      Call { ..first, station: train % 2, kind: :through },
-      Call { ..second, station: 1 - train % 2, kind: :through },
-      Call { ..last, station: train % 2, kind: :ends },
-    ]
-  }
-
-  for edit walkways in world.walkways {
-    walkways.push(Walkway { from: 0, to: 1, ticks: 1, step_free: true, one_way: false })
-    walkways.push(Walkway { from: 1, to: 2, ticks: 1, step_free: false, one_way: false })
-  }
-
-  world
-}
-
-// ## The plan
-fn World.seconds(self, ticks: Int) -> Int { ticks * @scale.tick }
-
-fn World.time(self, ticks: Int) -> Time { Time { seconds: @seconds(ticks) } }
-
-fn World.timetable(self) -> Timetable { Timetable.new(@plan(@promises())) }
-
-fn World.plan(self, promises: [Promise]) -> Plan {
-  Plan {
-    period: Interval { seconds: @seconds(period) },
-    criteria: Criteria {
-      min_spare_seconds: @seconds(@min_spare),
-      min_made_percent: @min_made,
-      slow_after_seconds: @seconds(2 * @slow_after),
-      broken_after_seconds: @seconds(2 * @slow_after + @slow_for),
-      broken_below_percent: @broken_below,
-    },
-    stations: [@station(0), @station(1)],
-    trains: List.filled_by(3, number => plan.Train {
-      name: "T{number}",
-      interval: Interval { seconds: @seconds(@lines[number].repeat.ticks) },
-      stops: @lines[number].calls.map(call => @stop(call)),
-    }),
-    promises: promises.map(promise => plan.Promise {
-      station: "S{promise.station}",
-      from: "T{promise.from}",
-      to: "T{promise.to}",
-      arrives: promise.arrives.map(ticks => @time(ticks)),
-      hold_seconds: @seconds(promise.hold),
-    }),
-  }
-}
-
-fn World.station(self, number: Int) -> plan.Station {
-  walkways = @walkways[number].filter(way => way.from != way.to).map(way => plan.Walkway {
-    from: "P{way.from}",
-    to: "P{way.to}",
-    seconds: @seconds(way.ticks),
-    step_free: way.step_free,
-    one_way: way.one_way,
-  })
-
-  plan.Station {
-    name: "S{number}",
-    platforms: ["P0", "P1", "P2"],
-    places: ["P3", "P4"],
-    walkways,
-    change_seconds: @change_times[number].map(ticks => @seconds(ticks)),
-  }
-}
-
-fn World.stop(self, call: Call) -> plan.Stop {
-  var stop = plan.Stop {
-    station: "S{call.station}",
-    platform: "P{call.platform}",
-    recovery_seconds: @seconds(call.recovery),
-  }
-
-  if call.kind != :starts {
-    stop.arrives = @time(call.arrives)
-    for delay in call.delays { stop.delay_seconds.push(@seconds(delay)) }
-  }
-
-  if call.kind != :ends { stop.departs = @time(call.departs) }
-  stop
-}
-
-fn World.promises(self) -> List<Promise> {
-  var promises = List<Promise>()
-  for station in 0..2 {
-    for (from, to) in [(0, 1), (0, 2), (1, 0), (1, 2), (2, 0), (2, 1)] {
-      promise = Promise { station, from, to, arrives: none, hold: 0 }
-      if @allows(promise) { promises.push(promise) }
-    }
-  }
-
-  routes = promises.flat_map(promise => @routes(promise))
-  if routes.is_empty() { return promises }
-  for extra in @extras {
-    Route { from, to, .. } = routes[Int(extra.connection) % routes.size]
-    arrives = extra.periods_late.map(late => from.planned + late * period)
-    hold = extra.hold % @lines[to].repeat.ticks
-    promises.push(Promise { station: from.call.station, from: from.train, to, arrives, hold })
-  }
-
-  promises
+import ./model/worlds {
+  ChangeTime, HeldWorld, Hold, Move, Promise, Route, Run, StationNumber, TrainNumber, World, moving,
+  period, unmoved,
 }
 
 // ## The model
-// One run's arrival, at the `planned` tick of the period. `number` is its call's place on the line.
-data Run { train: Int, number: Int, call: Call, planned: Int }
-
-// From an arrival to one call of another train.
-data Route { from: Run, to: Int, onward: Call, hold: Int = 0 }
-
-fn World.departures(self, train: Int, station: Int) -> List<Call> {
-  @lines[train].calls.filter(call => call.station == station and call.kind != :ends)
-}
-
-fn World.arrivals(self, train: Int, station: Int) -> List<Run> {
-  var runs = List<Run>()
-  for number, call in @lines[train].calls {
-    if call.station != station or call.kind == :starts { continue }
-    for planned in 0..period {
-      if (planned - call.arrives) % @lines[train].repeat.ticks == 0 {
-        runs.push(Run { train, number, call, planned })
-      }
-    }
-  }
-
-  runs
-}
-
-fn World.routes_from(self, from: Run, to: Int) -> List<Route> {
-  @departures(to, from.call.station).map(onward => Route { from, to, onward })
-}
-
-fn World.routes(self, promise: Promise) -> List<Route> {
-  @arrivals(promise.from, promise.station)
-    .filter(run => (run.planned - (promise.arrives else run.planned)) % period == 0)
-    .flat_map(run => @routes_from(run, promise.to))
-    .map(route => Route { ..route, hold: promise.hold })
-}
-
 // Each change is listed where it's first promised, with the longest hold that any promise gives it.
 fn World.changes(self, promises: [Promise]) -> List<Route> {
   promised = promises.flat_map(promise => @routes(promise))
@@ -243,13 +24,6 @@ fn World.changes(self, promises: [Promise]) -> List<Route> {
   }
 
   changes
-}
-
-fn World.allows(self, promise: Promise) -> Bool {
-  promise.from != promise.to
-    and promise.hold < @lines[promise.to].repeat.ticks
-    and @departures(promise.to, promise.station).size == 1
-    and not @routes(promise).is_empty()
 }
 
 // The station's change time takes the place of the walk, if the passenger can walk it in that time.
@@ -400,15 +174,14 @@ fn World.catches(self, station: Int, moves: [Move; 3], access: Access) -> List<C
 
 // ## What the command prints
 // These give the lines below each table's heading. main.tests compares them word by word.
-pub fn World.source(self) -> Text { json.encode(@plan(@promises())) }
 
-pub fn World.printed_grades(self) -> List<Text> {
-  stairs = @verdicts(@promises(), unmoved, :stairs)
-  step_free = @verdicts(@promises(), unmoved, :step_free)
+pub fn printed_grades(world: World) -> List<Text> {
+  stairs = world.verdicts(world.promises(), unmoved, :stairs)
+  step_free = world.verdicts(world.promises(), unmoved, :step_free)
   var lines = List<Text>()
   for i in 0..stairs.size {
-    lines.push(@grade_line(stairs[i], "stairs"))
-    lines.push(@grade_line(step_free[i], "step-free"))
+    lines.push(world.grade_line(stairs[i], "stairs"))
+    lines.push(world.grade_line(step_free[i], "step-free"))
   }
 
   lines + ["", "stairs: {totals(stairs)}", "step-free: {totals(step_free)}"]
@@ -427,15 +200,15 @@ fn totals(verdicts: [Verdict]) -> Text {
     .join(", ")
 }
 
-pub fn World.printed_transfers(self, station: StationNumber, feeder: TrainNumber?) -> List<Text> {
-  stairs = @catches(station, unmoved, :stairs)
-  step_free = @catches(station, unmoved, :step_free)
+pub fn printed_transfers(world: World, station: StationNumber, feeder: TrainNumber?) -> List<Text> {
+  stairs = world.catches(station, unmoved, :stairs)
+  step_free = world.catches(station, unmoved, :step_free)
   var lines = List<Text>()
   for i, found in stairs {
     Label { trains: (from, to), platforms, arrives, .. } = found.label
     if feeder is not none and feeder != from { continue }
-    route = "T{from} {@time_of_period(arrives)} T{to} P{platforms.0} > P{platforms.1}"
-    lines.push("{route} {@catch_words(found)} {@catch_words(step_free[i])}")
+    route = "T{from} {world.time_of_period(arrives)} T{to} P{platforms.0} > P{platforms.1}"
+    lines.push("{route} {world.catch_words(found)} {world.catch_words(step_free[i])}")
   }
 
   lines
@@ -447,17 +220,18 @@ fn World.catch_words(self, found: Catch) -> Text {
 }
 
 // Returns the losses and then the gains.
-pub fn World.printed_effects(self, train: TrainNumber, ticks: Move) -> (List<Text>, List<Text>) {
+pub fn printed_effects(world: World, train: TrainNumber, ticks: Move) -> (List<Text>, List<Text>) {
   moves = moving(train, ticks)
-  before = [Access.stairs, :step_free].map(access => @verdicts(@promises(), unmoved, access))
-  after = [Access.stairs, :step_free].map(access => @verdicts(@promises(), moves, access))
+  before =
+    [Access.stairs, :step_free].map(access => world.verdicts(world.promises(), unmoved, access))
+  after = [Access.stairs, :step_free].map(access => world.verdicts(world.promises(), moves, access))
   var losses = List<Text>(), gains = List<Text>()
   for i in 0..before[0].size {
     for access, path in ["stairs", "step-free"] {
       was = before[access][i]
       now = after[access][i]
       waits = "{duration(was.wait)} > {duration(now.wait)}"
-      change = "{@heading(was.label)} {path} {waits} {comparison(was, now)}"
+      change = "{world.heading(was.label)} {path} {waits} {comparison(was, now)}"
       if Int(now.grade) > Int(was.grade) { losses.push("loss {change}") }
       if Int(now.grade) < Int(was.grade) { gains.push("gain {change}") }
     }
@@ -473,17 +247,17 @@ fn comparison(was: Verdict, now: Verdict) -> Text {
 }
 
 // Returns the rows that say what the holds do, and how many of them improve.
-pub fn World.printed_benefits(self) -> (List<Text>, Int) {
+pub fn printed_benefits(world: World) -> (List<Text>, Int) {
   var lines = List<Text>(), saved = 0
-  for route in @changes(@promises()) {
+  for route in world.changes(world.promises()) {
     for (access, path) in [(Access.stairs, "stairs"), (:step_free, "step-free")] {
-      needs = @needs(route, access)
+      needs = world.needs(route, access)
       if route.hold == 0 and (needs is none or needs == 0) { continue }
-      was = @verdict(Route { ..route, hold: 0 }, unmoved, access, route.from.call.delays)
-      now = @verdict(route, unmoved, access, route.from.call.delays)
-      needed: Text = if needs is some(ticks) { duration(@seconds(ticks)) } else { "-" }
-      holds = "{duration(@seconds(route.hold))} {needed}"
-      lines.push("{@heading(was.label)} {path} {holds} {comparison(was, now)}")
+      was = world.verdict(Route { ..route, hold: 0 }, unmoved, access, route.from.call.delays)
+      now = world.verdict(route, unmoved, access, route.from.call.delays)
+      needed: Text = if needs is some(ticks) { duration(world.seconds(ticks)) } else { "-" }
+      holds = "{duration(world.seconds(route.hold))} {needed}"
+      lines.push("{world.heading(was.label)} {path} {holds} {comparison(was, now)}")
       if Int(now.grade) < Int(was.grade) { saved += 1 }
     }
   }
@@ -491,25 +265,27 @@ pub fn World.printed_benefits(self) -> (List<Text>, Int) {
   (lines, saved)
 }
 
-pub fn World.printed_risks(self) -> List<Text> {
+pub fn printed_risks(world: World) -> List<Text> {
   var lines = List<Text>()
-  for route in @changes(@promises()) {
-    late = @late(route.from)
+  for route in world.changes(world.promises()) {
+    late = world.late(route.from)
     var delays = route.from.call.delays.map(delay => Int(delay))
     if delays.is_empty() { delays.push(0) }
     for (access, path) in [(Access.stairs, "stairs"), (:step_free, "step-free")] {
-      was = @verdict(route, unmoved, access, delays)
-      now = @verdict(route, unmoved, access, delays.map(delay => delay + late))
+      was = world.verdict(route, unmoved, access, delays)
+      now = world.verdict(route, unmoved, access, delays.map(delay => delay + late))
       if Int(now.grade) <= Int(was.grade) { continue }
-      lines.push("{@heading(was.label)} {path} {duration(@seconds(late))} {comparison(was, now)}")
+      lines.push(
+        "{world.heading(was.label)} {path} {duration(world.seconds(late))} {comparison(was, now)}"
+      )
     }
   }
 
   lines
 }
 
-pub fn World.written_move(self, ticks: Move) -> Text {
-  if ticks < 0 { "-{duration(@seconds(-ticks))}" } else { duration(@seconds(ticks)) }
+pub fn written_move(world: World, ticks: Move) -> Text {
+  if ticks < 0 { "-{duration(world.seconds(-ticks))}" } else { duration(world.seconds(ticks)) }
 }
 
 fn World.heading(self, label: Label) -> Text {
