@@ -1,16 +1,14 @@
 // Compares the whole library, from a plan to its answers, with a model that watches the station
 // clock tick by tick.
-import ./connections { Graded }
 import ./grading { Grade }
 import ./layout { Access }
-import ./plan { Plan }
 import ./retiming { Change }
-import ./timetable { Arrival, Departure, StationId, Timetable, TrainId }
+import ./timetable { StationId, Timetable }
 import ./transfers
-import ./holds
+import ./model/library { label_of, moved_timetable, train_id, verdict_of, verdicts_of }
 import ./model/worlds {
-  ChangeTime, HeldWorld, Hold, Move, Promise, Route, Run, StationNumber, TrainNumber, World, moving,
-  period, unmoved,
+  HeldWorld, Hold, Move, Promise, Route, Run, StationNumber, TrainNumber, World, moving, period,
+  unmoved,
 }
 
 // ## The model
@@ -54,9 +52,9 @@ fn World.quickest_path(self, route: Route, access: Access) -> Int? {
 }
 
 // Says which connection or transfer an answer is about. From here on, all times are in seconds.
-data Label { station: Int, trains: (Int, Int), platforms: (Int, Int), arrives: Int }
+pub data Label { station: Int, trains: (Int, Int), platforms: (Int, Int), arrives: Int }
 
-data Verdict {
+pub data Verdict {
   label: Label,
   wait: Int,
   time_to_change: Int?,
@@ -299,50 +297,10 @@ fn World.time_of_period(self, seconds: Int) -> Text {
 
 fn duration(seconds: Int) -> Text { "{seconds / 60}:{(seconds % 60).zero_pad(2)}" }
 
-// ## The library's answers, in the model's terms
-fn World.moved(self, moves: [Move; 3]) -> Timetable {
-  var result = @timetable()
-  for i, ticks in moves {
-    result = result.retimed(train_id(result, i), @seconds(ticks))
-  }
-
-  result
-}
-
-fn train_id(timetable: Timetable, number: Int) -> TrainId {
-  timetable.find_train("T{number}") else panic("a world has three trains")
-}
-
-fn label_of(timetable: Timetable, station: StationId, from: Arrival, to: Departure) -> Label {
-  Label {
-    station: Int(station),
-    trains: (Int(from.train), Int(to.train)),
-    platforms: (from.platform, to.platform),
-    arrives: timetable.time_after(from, 0),
-  }
-}
-
-fn verdict_of(timetable: Timetable, graded: Graded, access: Access) -> Verdict {
-  connection = graded.connection
-  assessment = graded.by(access)
-  Verdict {
-    label: label_of(timetable, connection.station, connection.from, connection.to),
-    wait: graded.wait,
-    time_to_change: assessment.walk,
-    made: assessment.made,
-    samples: assessment.samples,
-    grade: graded.grade(access),
-    why: assessment.reason.message,
-  }
-}
-
-fn verdicts_of(timetable: Timetable, access: Access) -> List<Verdict> {
-  connections.grade_all(timetable).map(graded => verdict_of(timetable, graded, access))
-}
-
 // ## The comparisons
 test "waits and grades match the model" (world: World, moves: [Move; 3], access: Access) {
-  expect verdicts_of(world.moved(moves), access) == world.verdicts(world.promises(), moves, access)
+  expect verdicts_of(moved_timetable(world, moves), access)
+    == world.verdicts(world.promises(), moves, access)
 }
 
 test "waits and grades match the model, where holds matter" (
@@ -351,7 +309,8 @@ test "waits and grades match the model, where holds matter" (
   access: Access,
 ) {
   world = held.world()
-  expect verdicts_of(world.moved(moves), access) == world.verdicts(world.promises(), moves, access)
+  expect verdicts_of(moved_timetable(world, moves), access)
+    == world.verdicts(world.promises(), moves, access)
 }
 
 test "a promise is graded or refused as in the model, whichever arrival it picks" (
@@ -379,7 +338,7 @@ fn expect_model_promises(world: World, station: Int, from: Int, to: Int, hold: H
 }
 
 test "the trains that are caught match the model" (world: World, moves: [Move; 3], access: Access) {
-  timetable = world.moved(moves)
+  timetable = moved_timetable(world, moves)
   for station: StationId, _ in timetable.stations {
     found = transfers.at_station(timetable, station).map(transfer => {
       caught = if access == :stairs { transfer.stairs } else { transfer.step_free }
@@ -421,111 +380,4 @@ fn verdict_pairs(
   changes.filter(change => change.access == access).map(change => {
     (verdict_of(before, change.before, access), verdict_of(after, change.after, access))
   })
-}
-
-test "a step-free grade is never better than the grade by stairs" (world: World) {
-  expect connections.grade_all(world.timetable())
-    .all(graded => not graded.grade(:step_free).is_better_than(graded.grade(:stairs)))
-}
-
-test "no grade depends on how often a promise is given, or in what order" (held: HeldWorld) {
-  world = held.world()
-  promises = world.promises()
-  once = connections.grade_all(world.timetable())
-  expect connections.grade_all(Timetable.new(world.plan(promises + promises.reversed()))) == once
-
-  reordered = connections.grade_all(Timetable.new(world.plan(promises.reversed())))
-  expect reordered.size == once.size and once.all(graded => reordered.has(graded))
-}
-
-// ## Change times
-// These compare the library's answers with and without one, and don't use the model's.
-fn World.publishing(self, station: StationNumber, ticks: ChangeTime?) -> World {
-  var world = self
-  world.change_times[station] = ticks
-  world
-}
-
-test "a change time improves no grade or count, and no shorter wait is accepted" (
-  held: HeldWorld,
-  station: StationNumber,
-  ticks: ChangeTime,
-  access: Access,
-) {
-  world = held.world()
-  before = verdicts_of(world.publishing(station, none).timetable(), access)
-  for i, now in verdicts_of(world.publishing(station, ticks).timetable(), access) {
-    expect not now.grade.is_better_than(before[i].grade) and now.made <= before[i].made
-    if now.label.station == station and now.wait < world.seconds(ticks) {
-      expect now.grade == :broken
-    }
-  }
-}
-
-test "a change time changes no answer at another station, even in the worst case" (
-  held: HeldWorld,
-  station: StationNumber,
-  ticks: ChangeTime,
-) {
-  before = held.world().timetable()
-  after = held.world().publishing(station, ticks).timetable()
-  expect connections.grade_all(after).filter(row => Int(row.connection.station) != station)
-    == connections.grade_all(before).filter(row => Int(row.connection.station) != station)
-  expect holds.benefits(after).filter(row => Int(row.connection.station) != station)
-    == holds.benefits(before).filter(row => Int(row.connection.station) != station)
-  expect holds.risks(after).filter(row => Int(row.connection.station) != station)
-    == holds.risks(before).filter(row => Int(row.connection.station) != station)
-}
-
-// ## Rewriting a plan's times
-// Writes the times of the named trains later, as a scheduler would, with the arrivals that the
-// promises pick.
-fn rewritten(take given: Plan, names: [Text], seconds: Int) -> Plan {
-  var later = given
-  for edit train in later.trains {
-    if not names.has(train.name) { continue }
-    for edit stop in train.stops {
-      if edit stop.arrives is some(time) { time.seconds += seconds }
-      if edit stop.departs is some(time) { time.seconds += seconds }
-    }
-  }
-
-  for edit promise in later.promises {
-    if not names.has(promise.from) { continue }
-    if edit promise.arrives is some(time) { time.seconds += seconds }
-  }
-
-  later
-}
-
-// A run that's rewritten past the end of the period is listed earlier, so this puts the verdicts in
-// order of arrival. Each still says which connection it's about.
-fn by_arrival(verdicts: [Verdict]) -> List<Verdict> {
-  verdicts.sorted_by(verdict => verdict.label.arrives)
-}
-
-test "writing every time later leaves each connection its own grade" (
-  world: World,
-  seconds: u16,
-  access: Access,
-) {
-  given = world.plan(world.promises())
-  var later = verdicts_of(Timetable.new(rewritten(given, ["T0", "T1", "T2"], seconds)), access)
-  for edit verdict in later {
-    verdict.label.arrives = (verdict.label.arrives - seconds).floor_mod(given.period.seconds)
-  }
-
-  expect by_arrival(later) == by_arrival(verdicts_of(Timetable.new(given), access))
-}
-
-test "retiming a train grades as writing its times later would" (
-  world: World,
-  train: TrainNumber,
-  seconds: u16,
-  access: Access,
-) {
-  given = world.plan(world.promises())
-  timetable = Timetable.new(given)
-  expect by_arrival(verdicts_of(timetable.retimed(train_id(timetable, train), seconds), access))
-    == by_arrival(verdicts_of(Timetable.new(rewritten(given, ["T{train}"], seconds)), access))
 }
