@@ -1,8 +1,6 @@
 // These tests run the real main on a simulated machine.
 import json
 import server/scenarios { CommandResult, run_command, start_command }
-import ./model
-import ./model/worlds { HeldWorld, Move, StationNumber, TrainNumber, World }
 import ./samples { lift, one_platform, plan_of, promise, stairs, stop, train, two_platforms }
 
 const example: Str = embed "../examples/mittelland.json"
@@ -16,7 +14,7 @@ fn refusal(exit_code: u8, message: Str) -> CommandResult {
 }
 
 // Saves `source` as the file that the command names, runs the command, and checks its result.
-fn with_plan(source: Str, arguments: Str, check: fn(CommandResult)) {
+pub fn with_plan(source: Str, arguments: Str, check: fn(CommandResult)) {
   scenarios.run(main, autostart: false, files: [(plan_file(arguments), source)], () => {
     check(run_command(arguments))
   })
@@ -104,82 +102,6 @@ test "retime moves a train by minutes and seconds, in either direction" with sce
     expect run_command("retime plan.json S8 --by 1.5")
       == refusal(2, "--by must be minutes, or minutes and seconds, such as 2 or -1:30 (see --help)")
   })
-}
-
-// Runs a command that has to succeed, and expects these lines from the `first` on, however they're
-// spaced.
-fn expect_lines(source: Str, arguments: Str, expected: [Text], first: Size = 0) {
-  with_plan(source, arguments, answer => {
-    expect answer.exit_code == 0 and answer.stderr == ""
-    expect single_spaced(answer.stdout.lines().map(line => copy line))[first..]
-      == single_spaced(expected)
-  })
-}
-
-fn single_spaced(lines: [Text]) -> List<Text> { lines.map(line => line.words().list().join(" ")) }
-
-test "every row that grade prints matches the model" (world: World) with scenarios {
-  expect_lines(world.source(), "grade plan.json", model.printed_grades(world), first: 1)
-}
-
-test "every row that transfers prints matches the model" (
-  world: World,
-  station: StationNumber,
-  feeder: TrainNumber?,
-) with scenarios {
-  filter: Text = if feeder is some(number) { "--from T{number}" } else { "" }
-  expect_lines(
-    world.source(),
-    "transfers plan.json S{station} {filter}",
-    model.printed_transfers(world, station, feeder),
-    first: 1,
-  )
-}
-
-test "every row that retime prints matches the model" (
-  world: World,
-  train: TrainNumber,
-  ticks: Move,
-) with scenarios {
-  (losses, gains) = model.printed_effects(world, train, ticks)
-  totals = "{losses.size.with_noun("loss", "losses")}, {gains.size.with_noun("gain", "gains")}"
-  var expected: List<Text> = [totals]
-  if losses.size + gains.size > 0 {
-    expected = ["effect station from arrived to path wait made grade why"]
-      + single_spaced(losses + gains)
-      + ["", totals]
-  }
-
-  expect_lines(
-    world.source(),
-    "retime plan.json T{train} --by {model.written_move(world, ticks)}",
-    expected,
-  )
-}
-
-test "every row that holds prints matches the model" (world: World) with scenarios {
-  expect_model_holds(world)
-}
-
-test "every row that holds prints matches the model, where holds matter" (busy: HeldWorld)
-    with scenarios {
-  expect_model_holds(busy.world())
-}
-
-fn expect_model_holds(world: World) {
-  (benefits, saved) = model.printed_benefits(world)
-  var expected = List<Text>()
-  if not benefits.is_empty() {
-    expected += ["station from arrives to path hold needs made grade why"] + benefits + [""]
-  }
-
-  risks = model.printed_risks(world)
-  if not risks.is_empty() {
-    expected += ["at risk:", "station from arrives to path late made grade why"] + risks + [""]
-  }
-
-  expected.push("{saved} saved, {risks.size} at risk")
-  expect_lines(world.source(), "holds plan.json", expected)
 }
 
 test "a request for something that isn't there exits with 2" with scenarios {

@@ -3,7 +3,7 @@
 import ./connections
 import ./holds
 import ./layout { Access }
-import ./model { Verdict }
+import ./model/answers { Verdict }
 import ./model/library { train_id, verdicts_of }
 import ./model/worlds { ChangeTime, HeldWorld, StationNumber, TrainNumber, World }
 import ./plan { Plan }

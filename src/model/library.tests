@@ -1,8 +1,8 @@
 // Puts the library's answers in the model's terms, so that they can be compared.
 import ../connections { Graded }
 import ../layout { Access }
-import ../model { Label, Verdict }
 import ../timetable { Arrival, Departure, StationId, Timetable, TrainId }
+import ./answers { Label, Verdict }
 import ./worlds { Move, World }
 
 pub fn moved_timetable(world: World, moves: [Move; 3]) -> Timetable {
