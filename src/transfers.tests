@@ -89,3 +89,16 @@ test "a change time may be longer than the period, up to the longest that a plan
   longest = 1 << 56
   expect with_change_time(longest, "1").stairs?.wait == longest + (240 - longest).floor_mod(600)
 }
+
+test "a feeder whose id is out of range matches no train" {
+  trains = [
+    train("IC", "60", [stop("Olten", "1", arrives: "10")]),
+    train("S1", "60", [stop("Olten", "2", departs: "20")]),
+  ]
+
+  timetable = Timetable.new(at_olten(trains))
+  larger = Timetable.new(at_olten(trains + [train("S2", "60", [])]))
+  olten = StationId.at(timetable.stations, 0)
+  expect at_station(timetable, olten, timetable.find_train("IC")).size == 1
+  expect at_station(timetable, olten, larger.find_train("S2")).is_empty()
+}

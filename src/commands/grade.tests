@@ -3,7 +3,7 @@ import json
 import server/scenarios { CommandResult, run_command }
 import ../main { expect_table, with_example, with_plan }
 import ../samples { lift, one_platform, plan_of, promise, stairs, stop, train, two_platforms }
-import ./plans { at_aarau, ic1_delays, one_hold, promised_again, published }
+import ./plans { at_aarau, early_at_chur, ic1_delays, one_hold, promised_again, published }
 
 test "grade lists each promise for both paths" with scenarios {
   expected = """
@@ -297,4 +297,20 @@ test "a train may stand for half the period, or for longer as two stops" with sc
 
     """
   expect_table(given, "grade plan.json", expected)
+}
+
+test "grade wraps a picked arrival round the period, and an early feeder excuses no short wait"
+    with scenarios {
+  expected = """
+    station  from  arrives  to  departs   wait  path       walk  made  grade        why
+    Chur     IC3    115:00  R1    05:00  10:00  stairs     2:00   2/2  comfortable
+    Chur     IC3    115:00  R1    05:00  10:00  step-free  2:00   2/2  comfortable
+    Chur     IC3     55:00  R2    56:00   1:00  stairs     2:00   2/2  broken       shorter than the walk
+    Chur     IC3     55:00  R2    56:00   1:00  step-free  2:00   2/2  broken       shorter than the walk
+
+    stairs: 1 comfortable, 0 tight, 0 slow, 1 broken
+    step-free: 1 comfortable, 0 tight, 0 slow, 1 broken
+
+    """
+  expect_table(early_at_chur(), "grade plan.json", expected)
 }

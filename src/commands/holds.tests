@@ -3,7 +3,7 @@ import server/scenarios
 import ../main { expect_table }
 import ../plan { Plan }
 import ../samples { lift, one_platform, plan_of, promise, stop, train, two_platforms }
-import ./plans { ic1_delays, one_hold, published, two_holds_at_one_stop }
+import ./plans { ic1_delays, one_hold, published, recovering_line, two_holds_at_one_stop }
 
 test "holds says how long a hold has to be where there's none" with scenarios {
   var given = plan_of(
@@ -191,4 +191,24 @@ test "holds lists a change where it's first promised, with its longest hold" wit
 
     """
   expect_table(given, "holds plan.json", expected)
+}
+
+test "holds counts recovery after the first stop, and may list a saved connection as at risk"
+    with scenarios {
+  expected = """
+    station  from  arrives  to  path       hold  needs  made       grade                      why
+    Aarau    IC1     00:00  S1  stairs     2:00      -  no data    comfortable > comfortable
+    Aarau    IC1     00:00  S1  step-free  2:00      -  no data    comfortable > comfortable
+    Baden    S1      20:00  S2  stairs     0:30   0:30  1/2 > 2/2  tight > comfortable
+    Baden    S1      20:00  S2  step-free  0:30   0:30  1/2 > 2/2  tight > comfortable
+
+    at risk:
+    station  from  arrives  to  path       late  made       grade                why
+    Baden    S1      20:00  S2  stairs     1:00  2/2 > 1/2  comfortable > tight  often missed
+    Baden    S1      20:00  S2  step-free  1:00  2/2 > 1/2  comfortable > tight  often missed
+
+    2 saved, 2 at risk
+
+    """
+  expect_table(recovering_line(), "holds plan.json", expected)
 }

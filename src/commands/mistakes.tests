@@ -3,7 +3,7 @@ import json
 import server/scenarios
 import ../main { example, expect_mistake }
 import ../samples { one_platform, plan_of, promise, stop, train }
-import ./plans { at_aarau, published, two_holds_at_one_stop }
+import ./plans { at_aarau, loop_at_bern, published, recovering_line, two_holds_at_one_stop }
 
 test "a mistake in the plan exits with 1, and says where it is" with scenarios {
   expect_mistake(
@@ -82,5 +82,24 @@ test "a stand of a second over half the period is a mistake, even with no promis
     "transfers plan.json Aarau",
     `train "S1" at "Aarau": it arrives at 0:00 and departs at 15:01, `
       + "so it would stand for more than half the period",
+  )
+}
+
+test "a promise to a train that leaves twice in a run is a mistake in the plan" with scenarios {
+  expect_mistake(
+    json.encode(loop_at_bern([promise("Bern", "IC1", "Loop")])),
+    "grade plan.json",
+    `promise from "IC1" to "Loop" at "Bern": `
+      + "the onward train departs from there more than once in a run",
+  )
+}
+
+test "a hold of null is a mistake in the plan" with scenarios {
+  var given = recovering_line()
+  given.promises.truncate(1)
+  expect_mistake(
+    json.encode(given).replace(`"hold_seconds":120`, `"hold_seconds":null`),
+    "holds plan.json",
+    `"promises[0].hold_seconds": is null`,
   )
 }

@@ -1,6 +1,6 @@
 // Plans that the tests of more than one command use.
 import ../clock { Offset }
-import ../plan { Plan, Station }
+import ../plan { Plan, Promise, Station }
 import ../samples { lift, one_platform, plan_of, promise, stairs, stop, train, two_platforms }
 
 // Each feeder is given as its arrival and its delays, and is promised the S3, a 2:00 walk away.
@@ -71,5 +71,50 @@ pub fn promised_again() -> Plan {
       train("S1", "30", [stop("Aarau", "1", departs: "03")]),
     ],
     [promise("Aarau", "IC1", "S1"), promise("Aarau", "IC1", "S1", arrives: "00", hold: 120)],
+  )
+}
+
+// The Loop leaves Bern twice in a run, and the RE2 leaves in the second that the IC1 arrives.
+pub fn loop_at_bern(promises: [Promise]) -> Plan {
+  trains = [
+    train("IC1", "60", [stop("Bern", "1", arrives: "10")]),
+    train("RE2", "60", [stop("Bern", "1", arrives: "05", departs: "10")]),
+    train("Loop", "60", [
+      stop("Bern", "1", departs: "40"),
+      stop("Bern", "1", arrives: "12", departs: "15"),
+    ]),
+  ]
+
+  plan_of([one_platform("Bern")], trains, promises)
+}
+
+// The period is two hours. The IC3 is always early, and each of its arrivals has its own promise.
+pub fn early_at_chur() -> Plan {
+  plan_of(
+    [two_platforms("Chur", [lift(120)])],
+    [
+      train("IC3", "60", [stop("Chur", "1", arrives: "55", delays: [-90, -60])]),
+      train("R1", "120", [stop("Chur", "2", departs: "05")]),
+      train("R2", "120", [stop("Chur", "2", departs: "56")]),
+    ],
+    [promise("Chur", "IC3", "R1", arrives: "235"), promise("Chur", "IC3", "R2", arrives: "55")],
+    period: "120",
+  )
+}
+
+// The S1 is held at Aarau, and can make up time on its way through Brugg to Baden.
+pub fn recovering_line() -> Plan {
+  plan_of(
+    ["Aarau", "Brugg", "Baden"].map(name => one_platform(name)),
+    [
+      train("IC1", "60", [stop("Aarau", "1", arrives: "00")]),
+      train("S1", "60", [
+        stop("Aarau", "1", departs: "03", recovery: 500),
+        stop("Brugg", "1", departs: "10", recovery: 40),
+        stop("Baden", "1", arrives: "20", delays: [0, 150], recovery: 20),
+      ]),
+      train("S2", "60", [stop("Baden", "1", departs: "22")]),
+    ],
+    [promise("Aarau", "IC1", "S1", hold: 120), promise("Baden", "S1", "S2", hold: 30)],
   )
 }

@@ -1,8 +1,9 @@
 // What `retime` prints, to the letter.
+import json
 import server/scenarios { CommandResult, run_command }
-import ../main { expect_table, refusal, with_example }
+import ../main { expect_table, refusal, with_example, with_plan }
 import ../samples { plan_of, promise, stop, train }
-import ./plans { at_aarau, one_hold, promised_again, published }
+import ./plans { at_aarau, early_at_chur, one_hold, promised_again, published }
 
 test "retime lists the losses and then the gains" with scenarios {
   expected = """
@@ -134,4 +135,14 @@ test "retime lists no gain for a change that another promise's hold saves" with 
 
     """
   expect_table(promised_again(), "retime plan.json S1 --by 1", expected)
+}
+
+test "retime leaves out a wait that changes while its grade doesn't" with scenarios {
+  expect_table(early_at_chur(), "retime plan.json R1 --by -7", "0 losses, 0 gains\n")
+}
+
+test "retime refuses a train that isn't in the plan" with scenarios {
+  with_plan(json.encode(early_at_chur()), "retime plan.json R9 --by 1", answer => {
+    expect answer == refusal(2, `there's no train "R9"`)
+  })
 }
