@@ -2,11 +2,9 @@
 # Checks that with a year of recorded delays, no command takes many times as long as `grade`.
 # It compares the processor times of the built program, $PROGRAM, so the machine's speed doesn't
 # matter. It takes ten times as long on the build that `stet test` makes without --thorough.
-import json
-import os
 import random
-import resource
-import subprocess
+
+from support import CRITERIA, best_of_three, save, timed
 
 TRAINS, RUNS, DAYS = 20, 96, 365
 ALLOWANCE = 7  # How many times as long as `grade` a command may take.
@@ -27,12 +25,7 @@ def plan_with(draw_delay):
 
     return {
         "period": "1440",
-        "criteria": {
-            "min_spare_seconds": 60,
-            "min_made_percent": 90,
-            "slow_after_seconds": 600,
-            "broken_after_seconds": 1200,
-        },
+        "criteria": CRITERIA,
         "stations": [{"name": "Hub", "platforms": ["1"]}],
         "trains": [{"name": f"T{n}", "every": "15", "stops": [stop(n)]} for n in range(TRAINS)],
         "promises": [
@@ -69,26 +62,14 @@ def scattered(plan):
     return plan
 
 
-def processor_seconds():
-    usage = resource.getrusage(resource.RUSAGE_CHILDREN)
-    return usage.ru_utime + usage.ru_stime
-
-
-def seconds_for(name, *arguments):
-    start = processor_seconds()
-    command = [os.environ["PROGRAM"], name, "plan.json", *arguments]
-    subprocess.run(command, check=True, stdout=subprocess.DEVNULL)
-    return processor_seconds() - start
-
-
 # Each command has three tries, since a busy machine can slow one down.
 def check(context, plan):
-    with open("plan.json", "w") as file:
-        json.dump(plan, file)
-    grading = min(seconds_for("grade") for _ in range(3))
+    save(plan)
+    _, grading = best_of_three("grade")
     for command in ["holds", "retime T1 --by 2", "transfers Hub"]:
         for _ in range(3):
-            ratio = seconds_for(*command.split()) / grading
+            _, seconds = timed(*command.split())
+            ratio = seconds / grading
             if ratio <= ALLOWANCE:
                 break
         else:

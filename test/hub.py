@@ -2,10 +2,9 @@
 # Checks that each command of the built program, $PROGRAM, takes time in proportion to what it reads
 # and prints, even at a very busy station, where there are far more pairs of trains than that.
 # It compares processor times with each other, so the machine's speed doesn't matter.
-import json
 import os
-import resource
-import subprocess
+
+from support import CRITERIA, PLAN_FILE, best_of_three, save
 
 PLATFORMS = 26
 ALLOWANCE = 20  # How many times as long a command may take for each byte as just reading a plan.
@@ -27,12 +26,7 @@ def write_plan(trains, every, promises):
     ]
     plan = {
         "period": "1440",
-        "criteria": {
-            "min_spare_seconds": 60,
-            "min_made_percent": 90,
-            "slow_after_seconds": 600,
-            "broken_after_seconds": 1200,
-        },
+        "criteria": CRITERIA,
         "stations": [
             {"name": "Hub", "platforms": platforms, "places": ["hall"], "walkways": walkways}
         ],
@@ -45,29 +39,17 @@ def write_plan(trains, every, promises):
             for number in range(promises)
         ],
     }
-    with open("plan.json", "w") as file:
-        json.dump(plan, file)
+    save(plan)
 
 
-def processor_seconds():
-    usage = resource.getrusage(resource.RUSAGE_CHILDREN)
-    return usage.ru_utime + usage.ru_stime
-
-
-# Returns the lines that a command prints, and its least time in three runs for each byte that it
-# reads or prints.
-def timed(name, *arguments):
-    times = []
-    for _ in range(3):
-        start = processor_seconds()
-        command = [os.environ["PROGRAM"], name, "plan.json", *arguments]
-        output = subprocess.run(command, check=True, capture_output=True).stdout
-        times.append(processor_seconds() - start)
-    return output.splitlines(), min(times) / (os.path.getsize("plan.json") + len(output))
+# Returns the lines that a command prints, and its time for each byte that it reads or prints.
+def paced(*arguments):
+    output, seconds = best_of_three(*arguments)
+    return output.splitlines(), seconds / (os.path.getsize(PLAN_FILE) + len(output))
 
 
 def check(lines, *arguments):
-    printed, pace = timed(*arguments)
+    printed, pace = paced(*arguments)
     context = f"{trains} trains, every {every}: {' '.join(arguments)}"
     if len(printed) != lines:
         raise SystemExit(f"{context}: expected {lines} lines, but got {len(printed)}")
@@ -78,7 +60,7 @@ def check(lines, *arguments):
 for trains, every in [(3000, "1440"), (1000, "120"), (100, "30")]:
     runs = 1440 // int(every)
     write_plan(trains, every, promises=0)
-    _, reading_pace = timed("grade")
+    _, reading_pace = paced("grade")
     check(1 + runs * (trains - 1), "transfers", "Hub", "--from", "T1")
 
     # The whole station's list is only short enough to print if it has few trains.

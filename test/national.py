@@ -1,8 +1,6 @@
 #!/usr/bin/env python3
 # Runs each command of the built program, $PROGRAM, on a network larger than Switzerland's.
-import json
-import os
-import subprocess
+from support import CRITERIA, run, save
 
 STATIONS, TRAINS, STOPS, PLATFORMS, DAYS = 2000, 2000, 20, 12, 100
 
@@ -33,14 +31,8 @@ def train(number):
     return {"name": f"T{number}", "every": "30", "stops": stops}
 
 
-def save(plan):
-    with open("plan.json", "w") as file:
-        json.dump(plan, file)
-
-
-def run(*arguments):
-    command = [os.environ["PROGRAM"], *arguments]
-    return subprocess.run(command, check=True, capture_output=True, text=True).stdout.splitlines()
+def lines(*arguments):
+    return run(*arguments).decode().splitlines()
 
 
 def expect(found, expected):
@@ -51,17 +43,16 @@ def expect(found, expected):
 # A train feeds the next one at each stop but its first. That's one platform away, except at stop
 # 12, where it's eleven away and too far for either path.
 promises = [
-    {"station": f"S{(number + stop) % STATIONS}", "from": f"T{number}", "to": f"T{(number + 1) % TRAINS}"}
+    {
+        "station": f"S{(number + stop) % STATIONS}",
+        "from": f"T{number}",
+        "to": f"T{(number + 1) % TRAINS}",
+    }
     for number in range(TRAINS)
     for stop in range(1, STOPS)
 ]
 plan = {
-    "criteria": {
-        "min_spare_seconds": 60,
-        "min_made_percent": 90,
-        "slow_after_seconds": 600,
-        "broken_after_seconds": 1200,
-    },
+    "criteria": CRITERIA,
     "stations": [station(number) for number in range(STATIONS)],
     "trains": [train(number) for number in range(TRAINS)],
     "promises": promises,
@@ -69,13 +60,13 @@ plan = {
 save(plan)
 
 counts = "72000 comfortable, 0 tight, 0 slow, 4000 broken"
-expect(run("grade", "plan.json")[-2:], [f"stairs: {counts}", f"step-free: {counts}"])
-expect(len(run("transfers", "plan.json", "S7")), 1 + 2 * STOPS * (STOPS - 1))
+expect(lines("grade")[-2:], [f"stairs: {counts}", f"step-free: {counts}"])
+expect(len(lines("transfers", "S7")), 1 + 2 * STOPS * (STOPS - 1))
 
 # Four minutes later, T7's passengers have one minute to change, which spoils 18 stops on both runs
 # and both paths. Those who board it have nine, which is enough for the long walk by stairs.
-expect(run("retime", "plan.json", "T7", "--by", "4")[-1], "72 losses, 2 gains")
-expect(run("holds", "plan.json"), ["0 saved, 0 at risk"])
+expect(lines("retime", "T7", "--by", "4")[-1], "72 losses, 2 gains")
+expect(lines("holds"), ["0 saved, 0 at risk"])
 
 # Each train is now held for ten minutes at its first stop, and makes up two before each of the
 # rest. So it's 8:00, 6:00 and 4:00 late at the next three, which is too late for the trains that it
@@ -88,7 +79,7 @@ for each in plan["trains"]:
 save(plan)
 
 # The first of those three has a hold of its own, which covers the lateness.
-expect(run("holds", "plan.json")[-1], f"0 saved, {TRAINS * 2 * 2 * 2} at risk")
+expect(lines("holds")[-1], f"0 saved, {TRAINS * 2 * 2 * 2} at risk")
 
 # Every other station now publishes a change time that's a second longer than the wait. That breaks
 # all 38,000 of their connections, and none at the other stations.
@@ -97,10 +88,10 @@ for each in plan["stations"][::2]:
 save(plan)
 
 counts = "36000 comfortable, 0 tight, 0 slow, 40000 broken"
-expect(run("grade", "plan.json")[-2:], [f"stairs: {counts}", f"step-free: {counts}"])
-expect({line.split()[-1] for line in run("transfers", "plan.json", "S8")[1:]}, {"35:00"})
-expect(run("holds", "plan.json")[-1], f"0 saved, {TRAINS * 2 * 2} at risk")
+expect(lines("grade")[-2:], [f"stairs: {counts}", f"step-free: {counts}"])
+expect({line.split()[-1] for line in lines("transfers", "S8")[1:]}, {"35:00"})
+expect(lines("holds")[-1], f"0 saved, {TRAINS * 2 * 2} at risk")
 
 # Now T7's passengers only have something to lose at 8 stops, and those who board it gain at the 9
 # that have a change time. One of those has the long walk, which still can't be made step-free.
-expect(run("retime", "plan.json", "T7", "--by", "4")[-1], "32 losses, 34 gains")
+expect(lines("retime", "T7", "--by", "4")[-1], "32 losses, 34 gains")
