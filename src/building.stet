@@ -109,11 +109,12 @@ pub fn Timetable.new(given: Plan) -> Timetable fails Mistake {
   timetable
 }
 
-// What makes two connections the same change. `stop` tells apart two calls in the same second.
-data Change { station: StationId, feeder: TrainId, stop: Size, time: Seconds, onward: TrainId }
+// Connections with equal keys are the same change of trains. `stop` tells apart two calls in the
+// same second.
+data ChangeKey { station: StationId, feeder: TrainId, stop: Size, time: Seconds, onward: TrainId }
 
-fn Connection.change(self) -> Change {
-  Change {
+fn Connection.change_key(self) -> ChangeKey {
+  ChangeKey {
     station: @station,
     feeder: @from.train,
     stop: @from.stop,
@@ -128,13 +129,13 @@ fn one_for_each_change(promised: [Connection]) -> List<Connection> {
 
   claim result.map(each => each.link()) == merged(links)
 
-  var changes = Map<Change, Connection>()
+  var changes = Map<ChangeKey, Connection>()
   for i, connection in promised {
-    invariant every change, first in changes { first.change() == change }
+    invariant every key, first in changes { first.change_key() == key }
     invariant changes.values().map(each => each.link()) == merged(links[..i])
 
     spec before = changes.values()
-    edit first = changes.get_or_insert(connection.change(), connection)
+    edit first = changes.get_or_insert(connection.change_key(), connection)
     first.hold = max(first.hold, connection.hold)
     proof merge_one_more(links[..i], connection, before, changes.values())
   }

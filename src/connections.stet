@@ -35,7 +35,7 @@ pub fn grade_all(timetable: Timetable) -> List<Graded> {
 pub fn grade_one(timetable: Timetable, connection: Connection) -> Graded {
   spec from = connection.from
   spec to = connection.to
-  spec walks = timetable.stations[connection.station]
+  spec station = timetable.stations[connection.station]
 
   // The wait ends exactly when the onward train first leaves.
   claim result.connection == connection and timetable.leaves_after(from, to, result.wait)
@@ -44,34 +44,34 @@ pub fn grade_one(timetable: Timetable, connection: Connection) -> Graded {
   // A connection shorter than its walking time is never accepted.
   claim every access: Access {
     result.grade(access) == :broken
-      or (walks.walk_time(from, to, access) is some(walk) and walk <= result.wait)
+      or (station.walk_time(from, to, access) is some(walk_time) and walk_time <= result.wait)
   }
 
   // Nor is one that's shorter than its station's change time, whatever its hold.
-  claim if walks.change_seconds is some(published) and result.wait < published {
+  claim if station.change_seconds is some(published) and result.wait < published {
     every access: Access { result.grade(access) == :broken }
   }
 
   // Nor is one that's too rarely made, counting the feeder's own delays against the time to change.
   claim every access: Access {
     path = result.by(access)
-    walk = walks.time_to_change(from, to, access)
-    path.walk == walk
+    time_to_change = station.time_to_change(from, to, access)
+    path.walk == time_to_change
       and path.samples == from.delays.size
-      and path.made == grading.survived(result.wait, walk, from.delays, connection.hold)
+      and path.made == grading.survived(result.wait, time_to_change, from.delays, connection.hold)
       and if path.is_too_rarely_made(timetable.criteria) { result.grade(access) == :broken }
   }
 
   // A change time never counts a delay as made if it leaves too little time for the walk itself.
   claim every access: Access {
-    walk = walks.walk_time(from, to, access)
-    result.by(access).made <= grading.survived(result.wait, walk, from.delays, connection.hold)
+    walk_time = station.walk_time(from, to, access)
+    result.by(access).made <= grading.survived(result.wait, walk_time, from.delays, connection.hold)
   }
 
   claim every access: Access {
     result.grade(access) == grading.deserved_grade(
       result.wait,
-      walks.time_to_change(from, to, access),
+      station.time_to_change(from, to, access),
       from.delays,
       timetable.criteria,
       connection.hold,
@@ -89,8 +89,8 @@ pub fn grade_one(timetable: Timetable, connection: Connection) -> Graded {
 
 fn assess(timetable: Timetable, connection: Connection, wait: Size, access: Access) -> Assessment {
   station = timetable.stations[connection.station]
-  walk = station.time_to_change(connection.from, connection.to, access)
-  grading.assess(wait, walk, connection.from.delays, timetable.criteria, connection.hold)
+  time_to_change = station.time_to_change(connection.from, connection.to, access)
+  grading.assess(wait, time_to_change, connection.from.delays, timetable.criteria, connection.hold)
 }
 
 // Holding a train, or holding it for longer, never makes a grade worse.

@@ -1,4 +1,9 @@
-// The rule that grades one connection, from its wait, its walk and the feeder's past delays.
+// The rule that grades one connection, from its wait, its time to change and the feeder's past
+// delays.
+//
+// Every public parameter or field that's named `walk` holds the time to change, which is none if
+// there's no path. That's the walking time, or the station's change time if that's longer, as
+// `Station.time_to_change` gives it. The name stays because callers use it.
 pub module
 
 import json { Json }
@@ -8,7 +13,7 @@ pub type Percent = Int where 0 <= it <= 100
 
 // What makes a good transfer. A connection that's exactly at a limit meets it.
 pub data Criteria {
-  min_spare_seconds: Seconds,     // With less time left after the walk, it's tight.
+  min_spare_seconds: Seconds,     // With less time left after changing, it's tight.
   min_made_percent: Percent,      // If it survives fewer of the recorded delays, it's tight.
   slow_after_seconds: Seconds,    // With a longer wait, it's slow.
   broken_after_seconds: Seconds,  // With a longer wait, it's broken.
@@ -62,15 +67,16 @@ pub table Reason | grade: Grade | message: Str {
 
 pub data Assessment {
   reason: Reason,
-  walk: Size?,    // Or the station's change time, if that's longer. It's none if there's no path.
+  walk: Size?,    // The time to change, which is none if there's no path.
   made: Size,     // The recorded delays with which the passenger still reaches the train.
   samples: Size,  // All the recorded delays.
 }
 
 pub fn Assessment.grade(self) -> Grade { @reason.grade }
 
-// `wait` runs from the arrival to the departure, so it includes the walk. `hold` is how much
-// longer the onward train stays for a late feeder. `late` is added to each of the delays.
+// `wait` runs from the arrival to the departure, so it includes `walk`, the time to change.
+// `hold` is how much longer the onward train stays for a late feeder. `late` is added to each of
+// the delays.
 pub fn assess(
   wait: Size,
   walk: Size?,
@@ -81,7 +87,7 @@ pub fn assess(
 ) -> Assessment {
   spec delayed = if late == 0 { delays } else { delays.map(delay => delay + late) }
 
-  // A connection shorter than its walking time is never accepted, however long the hold.
+  // A connection shorter than its time to change is never accepted, however long the hold.
   claim if result.grade() != :broken { walk is some(time) and time <= wait }
 
   // Nor is one that's too rarely made, however good its times look.
@@ -92,10 +98,10 @@ pub fn assess(
   claim result.grade() == deserved_grade(wait, walk, delayed, criteria, hold)
 
   samples = delays.size
-  walk_time = walk else return Assessment { reason: :no_path, walk, made: 0, samples }
-  spare = wait - walk_time
+  time_to_change = walk else return Assessment { reason: :no_path, walk, made: 0, samples }
+  spare = wait - time_to_change
 
-  // A hold never stands in for the walk.
+  // A hold never stands in for the time to change.
   longest_delay = if spare < 0 { spare } else { spare + hold }
   made = delays.count(delay => delay <= longest_delay - late)
   reason: Reason = if spare < 0 {
@@ -151,7 +157,7 @@ pub spec fn breaking_percent(criteria: Criteria) -> Int {
 }
 
 // Returns the shortest hold with which a connection meets `min_made_percent`. It's none if no hold
-// would count, or there are no delays to judge by.
+// would count, or there are no delays to judge by. `walk` is the time to change.
 pub fn hold_needed(wait: Size, walk: Size?, delays: [Offset], criteria: Criteria) -> Seconds? {
   claim is_hold_needed(result, wait, walk, delays, criteria)
 
@@ -220,7 +226,7 @@ pub proof fn limit_changes_nothing_else(
   }
 }
 
-// Closing a shortcut can't make a connection look better.
+// A longer time to change, as from closing a shortcut, can't make a connection look better.
 pub proof fn longer_walk_is_no_better(
   wait: Size,
   short: Size,

@@ -1,6 +1,6 @@
 import ./samples { criteria }
 
-// The reason for a wait's grade, when the walk takes three minutes.
+// The reason for a wait's grade, when changing takes three minutes.
 fn reason_for(wait: Size, delays: [Offset] = []) -> Reason {
   assess(wait, 180, delays, criteria).reason
 }

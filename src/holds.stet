@@ -148,14 +148,14 @@ fn risk(timetable: Timetable, graded: Graded, access: Access, late: Seconds) -> 
 
   Graded { connection, wait, .. } = graded
   criteria = timetable.criteria
-  walk = graded.by(access).walk
+  time_to_change = graded.by(access).walk
   delays: [Offset] = if connection.from.delays.is_empty() { [0] } else { connection.from.delays }
   Risk {
     connection,
     access,
     late,
-    before: grading.assess(wait, walk, delays, criteria, connection.hold),
-    after: grading.assess(wait, walk, delays, criteria, connection.hold, late),
+    before: grading.assess(wait, time_to_change, delays, criteria, connection.hold),
+    after: grading.assess(wait, time_to_change, delays, criteria, connection.hold, late),
   }
 }
 

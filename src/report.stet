@@ -80,7 +80,7 @@ fn connection_cells(timetable: Timetable, connection: Connection) -> List<Text> 
 fn assessment_cells(access: Access, assessment: Assessment) -> List<Text> {
   cells: List<Text> = [
     access.label,
-    if assessment.walk is some(walk) { clock.show(walk) } else { "-" },
+    if assessment.walk is some(time_to_change) { clock.show(time_to_change) } else { "-" },
     made_cell([assessment]),
     assessment.grade().name,
   ]

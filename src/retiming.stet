@@ -7,7 +7,7 @@ import ./grading { outranks }
 import ./layout { Access }
 import ./timetable { Connection, Timetable, TrainId }
 
-// One connection whose grade changes for one kind of path.
+// A change of grade, and not of trains: one connection on one path, before and after the move.
 pub data Change { access: Access, before: Graded, after: Graded }
 
 pub data Effects { gains: List<Change>, losses: List<Change> }

@@ -4,9 +4,11 @@ pub module
 import ./layout { Access }
 import ./timetable { Arrival, Departure, Station, StationId, Timetable, TrainId }
 
-// `walk` is the station's change time, if that's longer. The wait runs from the arrival to the run
-// that's caught, so it includes the walk.
-pub data Catch { walk: Size, wait: Int }
+pub data Catch {
+  // The time to change: the walking time, or the station's change time if that's longer.
+  walk: Size,
+  wait: Int,  // From the arrival to the run that's caught, so it includes the time to change.
+}
 
 // A Catch is none if there's no path.
 pub data Transfer { from: Arrival, to: Departure, stairs: Catch?, step_free: Catch? }
@@ -23,13 +25,13 @@ pub fn first_catch(
 
   // No run is offered that leaves before the passenger gets there, or before the change time is up.
   claim if result is some(caught) {
-    station.walk_time(from, to, access) is some(on_foot)
-      and on_foot <= caught.wait
+    station.walk_time(from, to, access) is some(walk_time)
+      and walk_time <= caught.wait
       and (station.change_seconds else 0) <= caught.wait
   }
 
-  walk = try station.time_to_change(from, to, access)
-  Catch { walk, wait: timetable.wait(from, to, earliest: walk) }
+  time_to_change = try station.time_to_change(from, to, access)
+  Catch { walk: time_to_change, wait: timetable.wait(from, to, earliest: time_to_change) }
 }
 
 // The run that's caught leaves once the passenger has had time to change, and no earlier one does.

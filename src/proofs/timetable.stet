@@ -373,7 +373,7 @@ proof fn merge_one_more(
   before: [Connection],
   after: [Connection],
 ) {
-  spec found = before.find_where(each => each.change() == next.change())
+  spec found = before.find_where(each => each.change_key() == next.change_key())
 
   require before.map(each => each.link()) == merged(links)
   require if found is some(at) {
