@@ -79,7 +79,7 @@ test "promises are graded in the plan's order, and one that's given twice is gra
     == [8, 6]
 }
 
-// Grades a change from platform 1 at minute 10, with a long hold.
+// Grades a change from platform 1 at minute 10, with a hold of 60 seconds.
 fn with_change_time(seconds: Size, platform: Str, departs: Str, delays: [Offset] = []) -> Graded {
   trains = [
     train("IC", "60", [stop("Olten", "1", arrives: "10", delays: delays)]),

@@ -43,7 +43,8 @@ pub fn Grade.is_better_than(self, other: Grade) -> Bool {
   Int(self) < Int(other)
 }
 
-// The ranking in SPEC.md. It names the grades, so it doesn't depend on how they're declared.
+// The ranking as README.md gives it. It names the grades, so it doesn't depend on how they're
+// declared.
 pub spec fn outranks(better: Grade, worse: Grade) -> Bool {
   match better {
     :comfortable => worse is :tight | :slow | :broken

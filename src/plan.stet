@@ -1,5 +1,6 @@
 // What a scheduler supplies, with everything referred to by name. Build a Plan in code or read one
-// from JSON, and pass it to `Timetable.new`, which checks that the names fit together.
+// from JSON, and pass it to `Timetable.new`, which checks its names, intervals, stops, promises and
+// holds. `timetable.Fault` lists all that it refuses, such as a train that stands for too long.
 pub module
 
 import json { Json }

@@ -69,7 +69,8 @@ fn compare(before: [Graded], after: [Graded]) -> Effects {
 
   claim are_effects(result, before, after)
 
-  // No connection breaks without being listed as a loss.
+  // No connection breaks without being listed as a loss. This follows from the claim above, but the
+  // prover needs it spelled out for the last claim on `effects`, that such a move is always a loss.
   claim every i in 0..before.size {
     every access: Access {
       if before[i].grade(access) != :broken and after[i].grade(access) == :broken {
