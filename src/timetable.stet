@@ -1,7 +1,7 @@
 // A plan that has been checked, and arranged by station. `Timetable.new` makes one.
 pub module
 
-part building, meaning, proofs/timetable
+part building, meaning, proofs/calls, proofs/promises, proofs/merging, proofs/change_times
 
 import ./clock { Offset, Period, Seconds }
 import ./grading { Criteria }

@@ -1,0 +1,50 @@
+// Shows that editing a station's change time keeps the plan's connections, for src/publishing.stet.
+part of timetable
+
+// The connections don't depend on a station's walkways or its change time.
+pub proof fn same_calls_give_same_connections(
+  given: Plan,
+  edited: Plan,
+  before: Timetable,
+  after: Timetable,
+) {
+  require before.is_built_from(given), after.is_built_from(edited)
+  require edited == Plan { ..given, stations: edited.stations }
+  require edited.stations.size == given.stations.size
+  require every i, station in given.stations {
+    station.name == edited.stations[i].name and station.platforms == edited.stations[i].platforms
+  }
+
+  claim after.connections == before.connections
+
+  prove after.trains == before.trains
+
+  same_calls_are_covered(
+    given.promises, before.stations, after.stations, before.trains, before.period,
+  )
+}
+
+// The stations agree in all that `covered_by` reads.
+spec fn Station.has_same_calls(self, other: Station) -> Bool {
+  @name == other.name and @arrivals == other.arrivals and @departures == other.departures
+}
+
+// Promises cover the same links wherever the calls are the same.
+proof fn same_calls_are_covered(
+  promises: [plan.Promise],
+  stations: [Station],
+  others: [Station],
+  trains: [Train],
+  period: Period,
+) {
+  require stations.size == others.size
+  require every i, station in stations { station.has_same_calls(others[i]) }
+
+  claim covered_by_all(promises, stations, trains, period)
+    == covered_by_all(promises, others, trains, period)
+
+  last = promises.last() else return
+  same_calls_are_covered(promises[..promises.size - 1], stations, others, trains, period)
+  prove stations.find_where(each => each.name == last.station)
+    == others.find_where(each => each.name == last.station)
+}
