@@ -59,7 +59,7 @@ pub fn Timetable.new(given: Plan) -> Timetable fails Mistake {
   // A plan with a stop that stands for more than half the period is always refused.
   claim if succeeds {
     every train in given.trains {
-      every stop in train.stops { is_left_in_time(stop, given.period.seconds) }
+      every stop in train.stops { stands_at_most_half_the_period(stop, given.period.seconds) }
     }
   }
 
@@ -95,8 +95,7 @@ pub fn Timetable.new(given: Plan) -> Timetable fails Mistake {
 
   spec served = timetable
   for i, promise in given.promises {
-    invariant covered_by_all(given.promises[..i], served.stations, served.trains, served.period)
-        is some(covered)
+    invariant served.covered_by_all(given.promises[..i]) is some(covered)
       and timetable.links() == covered.links
 
     timetable.add_promise(promise, station_positions, train_positions) catch fault {
@@ -206,7 +205,7 @@ fn Timetable.add_train(edit self, given: plan.Train, station_positions: Map<Text
   }
 
   claim if succeeds {
-    every stop in given.stops { is_left_in_time(stop, @period) }
+    every stop in given.stops { stands_at_most_half_the_period(stop, @period) }
   }
 
   claim @stations.size == (old @stations).size
@@ -255,7 +254,7 @@ fn Station.add_stop(
   period: Period,
 ) {
   claim @has_same_site(old self)
-  claim if succeeds { is_left_in_time(stop, period) }
+  claim if succeeds { stands_at_most_half_the_period(stop, period) }
   claim if succeeds {
     every event: Event {
       @calls(event)
@@ -302,7 +301,7 @@ fn Timetable.add_promise(
 ) {
   proved require are_positions(station_positions, @stations.map(station => station.name))
   proved require are_positions(train_positions, @trains.map(train => train.name))
-  spec covered = covered_by(promise, old @stations, old @trains, old @period)
+  spec covered = (old self).covered_by(promise)
 
   claim identical(self, Timetable { ..old self, connections: @connections })
   claim succeeds == (covered is not none)

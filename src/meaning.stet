@@ -9,7 +9,7 @@ pub spec fn Timetable.is_built_from(self, given: Plan) -> Bool {
     and are_distinct(given.trains.map(train => train.name))
     and are_sites(@stations, given.stations)
     and (every station in @stations { station.is_served_by(given.trains, @period) })
-    and covered_by_all(given.promises, @stations, @trains, @period) is some(covered)
+    and @covered_by_all(given.promises) is some(covered)
     and @links() == merged(covered.links)
 }
 
@@ -176,7 +176,7 @@ spec fn Station.is_site_of(self, given: plan.Station) -> Bool {
 }
 
 // If the stop has both times, its run leaves within half a period of arriving.
-pub spec fn is_left_in_time(stop: plan.Stop, period: Period) -> Bool {
+pub spec fn stands_at_most_half_the_period(stop: plan.Stop, period: Period) -> Bool {
   arrives = stop.arrives else return true
   departs = stop.departs else return true
   any stand in 0..=period / 2 {
@@ -184,7 +184,23 @@ pub spec fn is_left_in_time(stop: plan.Stop, period: Period) -> Bool {
   }
 }
 
+// The earlier name, which callers' own claims may use.
+pub spec fn is_left_in_time(stop: plan.Stop, period: Period) -> Bool {
+  stands_at_most_half_the_period(stop, period)
+}
+
 // ## Promises
+// A Connection as the proofs see it, with a plain number for its station. There's a link for each
+// arrival of each promise, until they're merged.
+pub spec data Link { station: Int, from: Arrival, to: Departure, hold: Int }
+pub spec data Covered { links: List<Link> }
+
+pub spec fn Connection.link(self) -> Link {
+  Link { station: Int(@station), from: @from, to: @to, hold: @hold }
+}
+
+pub spec fn Timetable.links(self) -> [Link] { @connections.map(each => each.link()) }
+
 // The arrivals that a promise covers, each with the one departure that it's promised. It's none if
 // the promise can't be graded.
 pub spec fn covered_by(
@@ -209,15 +225,28 @@ pub spec fn covered_by(
   Covered { links: arrivals.map(from => Link { station, from, to, hold: promise.hold_seconds }) }
 }
 
-pub spec data Link { station: Int, from: Arrival, to: Departure, hold: Int }
-pub spec data Covered { links: List<Link> }
-
-pub spec fn Connection.link(self) -> Link {
-  Link { station: Int(@station), from: @from, to: @to, hold: @hold }
+// What each of the promises covers, in their order. It's none if any of them can't be graded.
+pub spec fn covered_by_all(
+  promises: [plan.Promise],
+  stations: [Station],
+  trains: [Train],
+  period: Period,
+) -> Covered? {
+  last = promises.last() else return Covered { links: [] }
+  earlier = try covered_by_all(promises[..promises.size - 1], stations, trains, period)
+  Covered { links: earlier.links + (try covered_by(last, stations, trains, period)).links }
 }
 
-pub spec fn Timetable.links(self) -> [Link] { @connections.map(each => each.link()) }
+// The same two, in a timetable. They don't depend on its connections.
+spec fn Timetable.covered_by(self, promise: plan.Promise) -> Covered? {
+  covered_by(promise, @stations, @trains, @period)
+}
 
+spec fn Timetable.covered_by_all(self, promises: [plan.Promise]) -> Covered? {
+  covered_by_all(promises, @stations, @trains, @period)
+}
+
+// ## Merging the promises for one change
 // Both are from the same run of one call of a feeder, to the same train. Their holds may differ.
 pub spec fn Link.is_same_change(self, other: Link) -> Bool {
   @station == other.station
@@ -231,17 +260,6 @@ pub spec fn are_different_changes(links: [Link]) -> Bool {
   every i, link in links {
     every earlier in 0..i { not links[earlier].is_same_change(link) }
   }
-}
-
-pub spec fn covered_by_all(
-  promises: [plan.Promise],
-  stations: [Station],
-  trains: [Train],
-  period: Period,
-) -> Covered? {
-  last = promises.last() else return Covered { links: [] }
-  earlier = try covered_by_all(promises[..promises.size - 1], stations, trains, period)
-  Covered { links: earlier.links + (try covered_by(last, stations, trains, period)).links }
 }
 
 // Each change stands where it's first promised, and has the longest hold that's promised for it.
@@ -273,6 +291,7 @@ spec fn longest_hold(links: [Link], change: Link) -> Int {
   if last.is_same_change(change) { max(earlier, last.hold) } else { earlier }
 }
 
+// ## No promise is lost, and no hold is made up
 // No passenger's promise is lost. This is worded from the plan, and apart from `covered_by`.
 pub proof fn no_promise_is_lost(
   given: Plan,
@@ -311,6 +330,9 @@ pub spec fn is_promised(
     }
 }
 
+// The connection is the one that the promise gives to that stop's arrival at that time. A longer
+// hold will do, since another promise for the same change may give one, and a longer hold never
+// makes its grade worse. `no_hold_is_made_up` rules out one that nobody promised.
 pub spec fn Timetable.keeps(
   self,
   connection: Connection,

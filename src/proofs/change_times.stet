@@ -19,9 +19,7 @@ pub proof fn same_calls_give_same_connections(
 
   prove after.trains == before.trains
 
-  same_calls_are_covered(
-    given.promises, before.stations, after.stations, before.trains, before.period,
-  )
+  same_calls_are_covered(before, after, given.promises)
 }
 
 // The stations agree in all that `covered_by` reads.
@@ -30,21 +28,15 @@ spec fn Station.has_same_calls(self, other: Station) -> Bool {
 }
 
 // Promises cover the same links wherever the calls are the same.
-proof fn same_calls_are_covered(
-  promises: [plan.Promise],
-  stations: [Station],
-  others: [Station],
-  trains: [Train],
-  period: Period,
-) {
-  require stations.size == others.size
-  require every i, station in stations { station.has_same_calls(others[i]) }
+proof fn same_calls_are_covered(before: Timetable, after: Timetable, promises: [plan.Promise]) {
+  require after.trains == before.trains, after.period == before.period
+  require after.stations.size == before.stations.size
+  require every i, station in before.stations { station.has_same_calls(after.stations[i]) }
 
-  claim covered_by_all(promises, stations, trains, period)
-    == covered_by_all(promises, others, trains, period)
+  claim before.covered_by_all(promises) == after.covered_by_all(promises)
 
   last = promises.last() else return
-  same_calls_are_covered(promises[..promises.size - 1], stations, others, trains, period)
-  prove stations.find_where(each => each.name == last.station)
-    == others.find_where(each => each.name == last.station)
+  same_calls_are_covered(before, after, promises[..promises.size - 1])
+  prove before.stations.find_where(each => each.name == last.station)
+    == after.stations.find_where(each => each.name == last.station)
 }

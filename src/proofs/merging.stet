@@ -75,13 +75,10 @@ pub proof fn covered_link_is_listed(
 
   claim any listed in timetable.links() { listed.stands_for(link) }
 
-  promise_has_its_links(
-    given.promises, timetable.stations, timetable.trains, timetable.period, promise,
-  )
-  own = covered_by(promise, timetable.stations, timetable.trains, timetable.period) else return
+  promise_has_its_links(timetable, given.promises, promise)
+  own = timetable.covered_by(promise) else return
   covers_agrees_with_covered_by(timetable, promise, own, link)
-  all = covered_by_all(given.promises, timetable.stations, timetable.trains, timetable.period)
-    else return
+  all = timetable.covered_by_all(given.promises) else return
   firsts = first_of_each_change(all.links)
   at = firsts.find_where(first => first.is_same_change(link)) else return
   same_change_has_same_calls(given, timetable, all, firsts[at], link)
@@ -94,8 +91,7 @@ pub proof fn listed_link_has_promise(given: Plan, timetable: Timetable, link: Li
 
   claim any promise in given.promises { timetable.covers(promise, link) }
 
-  all = covered_by_all(given.promises, timetable.stations, timetable.trains, timetable.period)
-    else return
+  all = timetable.covered_by_all(given.promises) else return
   at = timetable.links().find(link) else return
   first = first_of_each_change(all.links)[at]
   link_has_promise(timetable, given.promises, first)
@@ -129,8 +125,7 @@ proof fn same_change_has_same_calls(
   other: Link,
 ) {
   require timetable.is_built_from(given)
-  require covered_by_all(given.promises, timetable.stations, timetable.trains, timetable.period)
-    == all
+  require timetable.covered_by_all(given.promises) == all
   require all.links.has(one), all.links.has(other), one.is_same_change(other)
 
   claim one.from == other.from and one.to == other.to
@@ -145,9 +140,7 @@ proof fn same_change_has_same_calls(
   prove one.from.call() == other.from.call()
 
   promise = given.promises.first_where(each => timetable.covers(each, one)) else return
-  promise_has_its_links(
-    given.promises, timetable.stations, timetable.trains, timetable.period, promise,
-  )
+  promise_has_its_links(timetable, given.promises, promise)
   departures = station.departures.filter(to => Int(to.train) == Int(one.to.train))
   prove departures.size == 1 and departures.has(one.to) and departures.has(other.to)
 }

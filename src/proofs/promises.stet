@@ -21,7 +21,7 @@ proof fn covers_agrees_with_covered_by(
   own: Covered,
   link: Link,
 ) {
-  require covered_by(promise, timetable.stations, timetable.trains, timetable.period) == own
+  require timetable.covered_by(promise) == own
 
   claim own.links.size > 0
   claim if own.links.has(link) { timetable.covers(promise, link) }
@@ -39,34 +39,29 @@ proof fn covers_agrees_with_covered_by(
 
 // The links of all the promises include each one's own.
 proof fn promise_has_its_links(
+  timetable: Timetable,
   promises: [plan.Promise],
-  stations: [Station],
-  trains: [Train],
-  period: Period,
   promise: plan.Promise,
 ) {
   require promises.has(promise)
 
-  claim if covered_by_all(promises, stations, trains, period) is some(all) {
-    covered_by(promise, stations, trains, period) is some(own)
-      and every link in own.links { all.links.has(link) }
+  claim if timetable.covered_by_all(promises) is some(all) {
+    timetable.covered_by(promise) is some(own) and every link in own.links { all.links.has(link) }
   }
 
   if promises[promises.size - 1] != promise {
-    promise_has_its_links(promises[..promises.size - 1], stations, trains, period, promise)
+    promise_has_its_links(timetable, promises[..promises.size - 1], promise)
   }
 }
 
 // And they include no others.
 proof fn link_has_promise(timetable: Timetable, promises: [plan.Promise], link: Link) {
-  require covered_by_all(promises, timetable.stations, timetable.trains, timetable.period)
-      is some(all)
-    and all.links.has(link)
+  require timetable.covered_by_all(promises) is some(all) and all.links.has(link)
 
   claim any promise in promises { timetable.covers(promise, link) }
 
   last = promises.last() else return
-  own = covered_by(last, timetable.stations, timetable.trains, timetable.period) else return
+  own = timetable.covered_by(last) else return
   if not own.links.has(link) {
     link_has_promise(timetable, promises[..promises.size - 1], link)
   }
@@ -86,9 +81,7 @@ proof fn promised_arrival_is_connected(
 
   claim any connection in timetable.connections { timetable.keeps(connection, promise, stop, time) }
 
-  promise_has_its_links(
-    given.promises, timetable.stations, timetable.trains, timetable.period, promise,
-  )
+  promise_has_its_links(timetable, given.promises, promise)
   position = timetable.stations.find_where(each => each.name == promise.station) else return
   station = timetable.stations[position]
   arrives = stop.arrives else return
@@ -108,7 +101,7 @@ proof fn promised_arrival_is_connected(
   prove station.calls(:arrival).has(call)
   from = station.arrivals.first_where(each => each.call() == call) else return
   prove timetable.trains.find_where(each => each.name == promise.from) == train
-  own = covered_by(promise, timetable.stations, timetable.trains, timetable.period) else return
+  own = timetable.covered_by(promise) else return
   link = Link { ..own.links[0], from }
   covered_link_is_listed(given, timetable, promise, link)
 }
