@@ -93,18 +93,20 @@ pub fn Timetable.new(given: Plan) -> Timetable fails Mistake {
     timetable.add_train(train, station_positions)
   }
 
-  spec served = timetable
+  var promised = List<Connection>()
   for i, promise in given.promises {
-    invariant served.covered_by_all(given.promises[..i]) is some(covered)
-      and timetable.links() == covered.links
+    invariant timetable.covered_by_all(given.promises[..i]) is some(covered)
+      and promised.map(each => each.link()) == covered.links
 
-    timetable.add_promise(promise, station_positions, train_positions) catch fault {
+    timetable.connect(promise, station_positions, train_positions, edit promised) catch fault {
       context = "promise from \"{promise.from}\" to \"{promise.to}\" at \"{promise.station}\""
       fail Mistake { context, fault }
     }
   }
 
-  timetable.connections = one_for_each_change(timetable.connections)
+  connections = one_for_each_change(promised)
+  proof merged_links_have_planned_delays(given, timetable, connections)
+  timetable.connections = connections
   timetable
 }
 
@@ -293,19 +295,21 @@ fn Station.add_stop(
   }
 }
 
-fn Timetable.add_promise(
-  edit self,
+// Checks a promise, and adds a connection to `promised` for each arrival that it covers.
+fn Timetable.connect(
+  self,
   promise: plan.Promise,
   station_positions: Map<Text, Size>,
   train_positions: Map<Text, Size>,
+  edit promised: List<Connection>,
 ) {
   proved require are_positions(station_positions, @stations.map(station => station.name))
   proved require are_positions(train_positions, @trains.map(train => train.name))
-  spec covered = (old self).covered_by(promise)
+  spec covered = @covered_by(promise)
+  spec earlier = (old promised).map(each => each.link())
 
-  claim identical(self, Timetable { ..old self, connections: @connections })
   claim succeeds == (covered is not none)
-  claim if covered is some(added) { @links() == (old self).links() + added.links }
+  claim if covered is some(added) { promised.map(each => each.link()) == earlier + added.links }
 
   position = station_positions.get(promise.station) else fail Fault.unknown_station
   feeder = train_positions.get(promise.from) else fail Fault.unknown_train(promise.from)
@@ -335,10 +339,9 @@ fn Timetable.add_promise(
   prove covered is some(added)
     and added.links == arrivals.map(from => Link { station: position, from, to, hold })
   for i, from in arrivals {
-    invariant @links()
-      == (old self).links()
-        + arrivals[..i].map(each => Link { station: position, from: each, to, hold })
+    invariant promised.map(each => each.link())
+      == earlier + arrivals[..i].map(each => Link { station: position, from: each, to, hold })
 
-    @connections.push(Connection { station, from, to, hold })
+    promised.push(Connection { station, from, to, hold })
   }
 }

@@ -20,6 +20,14 @@ pub type Timetable {
   pub readonly trains: List<Train>,
   pub readonly connections: List<Connection>,
 }
+  // All the connections that one stop of a train feeds have the same recorded delays.
+  claim every one in @connections {
+    every other in @connections {
+      if one.from.train == other.from.train and one.from.stop == other.from.stop {
+        one.from.delays == other.from.delays
+      }
+    }
+  }
 
 pub data Train {
   name: Text,

@@ -144,3 +144,32 @@ proof fn same_change_has_same_calls(
   departures = station.departures.filter(to => Int(to.train) == Int(one.to.train))
   prove departures.size == 1 and departures.has(one.to) and departures.has(other.to)
 }
+
+// Each connection has the delays of its stop in the plan. That gives the claim on Timetable, that a
+// stop's connections share their delays.
+proof fn merged_links_have_planned_delays(given: Plan, timetable: Timetable, listed: [Connection]) {
+  require every station in timetable.stations {
+    station.is_served_by(given.trains, timetable.period)
+  }
+
+  require timetable.covered_by_all(given.promises) is some(all)
+    and listed.map(each => each.link()) == merged(all.links)
+
+  claim every connection in listed { has_planned_delays(connection.from, given) }
+
+  all = timetable.covered_by_all(given.promises) else return
+  prove every link in all.links { has_planned_delays(link.from, given) } by {
+    link_has_promise(timetable, given.promises, link)
+    station = timetable.stations[link.station]
+    prove station.calls(:arrival).has(link.from.call())
+    call_has_stop(given.trains, station, timetable.period, :arrival, link.from.call())
+  }
+
+  prove every i, connection in listed { connection.from == first_of_each_change(all.links)[i].from }
+}
+
+spec fn has_planned_delays(from: Arrival, given: Plan) -> Bool {
+  given.trains.get(Int(from.train)) is some(train)
+    and train.stops.get(from.stop) is some(stop)
+    and from.delays == stop.delay_seconds
+}
