@@ -86,7 +86,7 @@ pub fn assess(
   hold: Seconds = 0,
   late: Seconds = 0,
 ) -> Assessment {
-  spec delayed = if late == 0 { delays } else { delays.map(delay => delay + late) }
+  spec delayed = delays.map(delay => delay + late)
 
   // A connection shorter than its time to change is never accepted, however long the hold.
   claim if result.grade() != :broken { walk is some(time) and time <= wait }
@@ -104,6 +104,8 @@ pub fn assess(
 
   // A hold never stands in for the time to change.
   longest_delay = if spare < 0 { spare } else { spare + hold }
+
+  // `late` comes off the limit, so that the delays needn't be copied to add it.
   made = delays.count(delay => delay <= longest_delay - late)
   reason: Reason = if spare < 0 {
     :too_short
@@ -162,22 +164,41 @@ pub spec fn breaking_percent(criteria: Criteria) -> Int {
 pub fn hold_needed(wait: Size, walk: Size?, delays: [Offset], criteria: Criteria) -> Seconds? {
   claim is_hold_needed(result, wait, walk, delays, criteria)
 
-  hold_to_survive(wait, walk, delay_to_survive(delays, criteria))
+  DelayToSurvive.new(delays, criteria).hold_needed(wait, walk)
 }
 
-// Returns the delay, from 0, that a connection has to survive to meet `min_made_percent`. It's none
-// if there are no delays. This sorts them, so call it once for all the connections that share them.
-internal fn delay_to_survive(delays: [Offset], criteria: Criteria) -> Seconds? {
-  if delays.is_empty() { return none }
+// The least delay, from 0, that a connection has to survive to meet `min_made_percent`. Finding it
+// sorts the feeder's delays, so `holds` finds it once for all the connections that share them.
+internal type DelayToSurvive {
+  seconds: Seconds?,  // This is none if there are no delays.
+  internal readonly delays: ProofOnly<List<Offset>>,
+  internal readonly criteria: ProofOnly<Criteria>,
+}
+  // It's the hold that a connection with no time to spare would need.
+  claim is_hold_needed(@seconds, wait: 0, walk: 0, delays: @delays, criteria: @criteria)
+
+internal fn DelayToSurvive.new(delays: [Offset], criteria: Criteria) -> DelayToSurvive {
+  claim result.delays == delays and result.criteria == criteria
+
   enough = (delays.size * criteria.min_made_percent).ceil_div(100)
-  if enough == 0 { return 0 }
-  max(nth_smallest(delays, enough), 0)
+  seconds: Seconds? = if delays.is_empty() {
+    none
+  } else if enough == 0 {
+    0
+  } else {
+    max(nth_smallest(delays, enough), 0)
+  }
+
+  DelayToSurvive { seconds, delays: proof_only(delays), criteria: proof_only(criteria) }
 }
 
-internal fn hold_to_survive(wait: Size, walk: Size?, delay: Seconds?) -> Seconds? {
-  spare = wait - try walk
+// The hold has to cover whatever part of that delay the connection's spare time doesn't.
+internal fn DelayToSurvive.hold_needed(self, wait: Size, time_to_change: Size?) -> Seconds? {
+  claim is_hold_needed(result, wait, time_to_change, @delays, @criteria)
+
+  spare = wait - try time_to_change
   if spare < 0 { return none }
-  max((try delay) - spare, 0)
+  max((try @seconds) - spare, 0)
 }
 
 // `n` counts from 1.

@@ -3,7 +3,7 @@ pub module
 
 import ./clock { Offset, Seconds }
 import ./connections { Graded }
-import ./grading { Assessment, Criteria, Grade, outranks }
+import ./grading { Assessment, Criteria, DelayToSurvive, Grade, outranks }
 import ./layout { Access }
 import ./timetable { Arrival, Connection, Timetable, TrainId }
 
@@ -29,17 +29,22 @@ pub fn benefits(timetable: Timetable) -> List<Benefit> {
   claim are_benefits(result, grades, timetable.criteria)
 
   criteria = timetable.criteria
-  var stops = Map<(TrainId, Size), RankedDelays>()
+  var by_stop = Map<(TrainId, Size), DelayToSurvive>()
   var found = List<Benefit>()
   for i, graded in connections.grade_all(timetable) {
     invariant are_benefits(found, grades[..i], criteria)
-    invariant every _, ranked in stops { ranked.is_for(criteria) }
+    invariant every key, known in by_stop {
+      every each in timetable.connections {
+        if key == (each.from.train, each.from.stop) { is_for(known, each, criteria) }
+      }
+    }
 
+    // A stop may feed many connections, and the claim on Timetable says that they share its delays.
     Arrival { train, stop, delays, .. } = graded.connection.from
-    ranked = stops.get_or_insert_by((train, stop), () => RankedDelays.new(delays, criteria))
+    to_survive = by_stop.get_or_insert_by((train, stop), () => DelayToSurvive.new(delays, criteria))
     both = [
-      benefit(graded, :stairs, criteria, ranked),
-      benefit(graded, :step_free, criteria, ranked),
+      benefit(graded, :stairs, criteria, to_survive),
+      benefit(graded, :step_free, criteria, to_survive),
     ]
     found += both.filter(row => row.connection.hold > 0 or (row.needs else 0) > 0)
   }
@@ -47,32 +52,30 @@ pub fn benefits(timetable: Timetable) -> List<Benefit> {
   found
 }
 
-// A stop's delays are ranked once, however many connections it feeds.
-data RankedDelays { delays: Frozen<List<Offset>>, to_survive: Seconds? }
-
-fn RankedDelays.new(delays: Frozen<List<Offset>>, criteria: Criteria) -> RankedDelays {
-  RankedDelays { delays, to_survive: grading.delay_to_survive(delays, criteria) }
-}
-
-spec fn RankedDelays.is_for(self, criteria: Criteria) -> Bool {
-  @to_survive == grading.delay_to_survive(@delays, criteria)
-}
-
-fn benefit(graded: Graded, access: Access, criteria: Criteria, ranked: RankedDelays) -> Benefit {
-  // This is quick to test, since all of a stop's arrivals share one list.
-  require ranked.delays == graded.connection.from.delays
-  proved require ranked.is_for(criteria)
+fn benefit(
+  graded: Graded,
+  access: Access,
+  criteria: Criteria,
+  to_survive: DelayToSurvive,
+) -> Benefit {
+  proved require is_for(to_survive, graded.connection, criteria)
 
   claim result.describes(graded, access, criteria)
 
+  Graded { connection, wait, .. } = graded
   held = graded.by(access)
   Benefit {
-    connection: graded.connection,
+    connection,
     access,
-    needs: grading.hold_to_survive(graded.wait, held.walk, ranked.to_survive),
-    unheld: grading.assess(graded.wait, held.walk, ranked.delays, criteria),
+    needs: to_survive.hold_needed(wait, held.walk),
+    unheld: grading.assess(wait, held.walk, connection.from.delays, criteria),
     held,
   }
+}
+
+// It was worked out from this connection's delays, and these criteria.
+spec fn is_for(to_survive: DelayToSurvive, connection: Connection, criteria: Criteria) -> Bool {
+  to_survive.delays == connection.from.delays and to_survive.criteria == criteria
 }
 
 // Each connection and path that has a hold or needs one is listed, and no other is.
@@ -130,6 +133,8 @@ pub fn risks(timetable: Timetable) -> List<Risk> {
     from = graded.connection.from
     late = lates[Int(from.train)][from.stop]
     prove every access: Access { is_deserved(timetable, graded, access) }
+
+    // If the feeder is on time, no grade can change, so its delays needn't be counted again.
     if late == 0 { continue }
     both = [risk(timetable, graded, :stairs, late), risk(timetable, graded, :step_free, late)]
     found += both.filter(row => row.before.grade().is_better_than(row.after.grade()))
@@ -149,6 +154,8 @@ fn risk(timetable: Timetable, graded: Graded, access: Access, late: Seconds) -> 
   Graded { connection, wait, .. } = graded
   criteria = timetable.criteria
   time_to_change = graded.by(access).walk
+
+  // A feeder with no recorded delays counts as on time once, so that its lateness can be judged.
   delays: [Offset] = if connection.from.delays.is_empty() { [0] } else { connection.from.delays }
   Risk {
     connection,
