@@ -17,22 +17,9 @@ pub fn at_aarau(feeders: [(Str, List<Offset>)], departs: Str) -> Plan {
 }
 
 // The S8 waits for the IC5 at Olten, and then feeds the S28 at Zofingen.
-pub fn one_hold() -> Plan {
-  plan_of(
-    [two_platforms("Olten", [stairs(120), lift(200)]), two_platforms("Zofingen", [lift(90)])],
-    [
-      train("IC5", "60", [
-        stop("Olten", "1", arrives: "58", delays: [0, 20, 60, 61, 90, 120, 150, 170, 180, 181]),
-      ]),
-      train("S8", "60", [
-        stop("Olten", "2", departs: "01"),
-        stop("Zofingen", "1", arrives: "09", delays: [0, 20, 60, 61], recovery: 30),
-      ]),
-      train("S28", "60", [stop("Zofingen", "2", departs: "13")]),
-    ],
-    [promise("Olten", "IC5", "S8", hold: 120), promise("Zofingen", "S8", "S28")],
-  )
-}
+pub fn one_hold() -> Plan { plan.from_json(held_example) }
+
+const held_example: [u8] = embed "../../examples/held.json"
 
 // The S8 is half-hourly, and waits for two feeders. Nothing is step-free.
 pub fn two_holds_at_one_stop() -> Plan {
