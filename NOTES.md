@@ -42,9 +42,8 @@
 
 ### Commands
 - `grade` lists promises in the plan's order.
-- `transfers` assumes that trains are on time. It lists the next run that can be reached however long
-  the wait is, and doesn't list staying on the same line. If a train leaves the station more than
-  once in a run, it lists each departure.
+- `transfers` assumes that trains are on time, and lists a run however long the wait for it is. If a
+  train leaves the station more than once in a run, it lists each departure.
 - `retime` moves all of a train's stops and runs, with their recorded delays. It doesn't check that
   tracks or platforms are free.
 - `retime` names a connection by its arrival time before the move, and leaves out one whose wait
