@@ -86,6 +86,8 @@ pub fn Timetable.new(given: Plan) -> Timetable fails Mistake {
 
     // Adding a train changes a station's calls, and nothing else about it.
     invariant are_sites(timetable.stations, given.stations)
+
+    // Each station has the calls of the trains so far.
     invariant every station in timetable.stations {
       station.is_served_by(given.trains[..i], timetable.period)
     }

@@ -17,8 +17,6 @@ pub proof fn same_calls_give_same_connections(
 
   claim after.connections == before.connections
 
-  prove after.trains == before.trains
-
   same_calls_are_covered(before, after, given.promises)
 }
 

@@ -133,6 +133,8 @@ proof fn same_change_has_same_calls(
   link_has_promise(timetable, given.promises, one)
   link_has_promise(timetable, given.promises, other)
   station = timetable.stations[one.station]
+
+  // Both arrivals come from the same stop of the plan, so they have its platform and delays.
   prove station.calls(:arrival).has(one.from.call())
   prove station.calls(:arrival).has(other.from.call())
   call_has_stop(given.trains, station, timetable.period, :arrival, one.from.call())
@@ -141,6 +143,8 @@ proof fn same_change_has_same_calls(
 
   promise = given.promises.first_where(each => timetable.covers(each, one)) else return
   promise_has_its_links(timetable, given.promises, promise)
+
+  // A promise is only accepted if its onward train departs once.
   departures = station.departures.filter(to => Int(to.train) == Int(one.to.train))
   prove departures.size == 1 and departures.has(one.to) and departures.has(other.to)
 }
@@ -164,8 +168,6 @@ proof fn merged_links_have_planned_delays(given: Plan, timetable: Timetable, lis
     prove station.calls(:arrival).has(link.from.call())
     call_has_stop(given.trains, station, timetable.period, :arrival, link.from.call())
   }
-
-  prove every i, connection in listed { connection.from == first_of_each_change(all.links)[i].from }
 }
 
 spec fn has_planned_delays(from: Arrival, given: Plan) -> Bool {
