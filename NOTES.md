@@ -48,8 +48,8 @@
   tracks or platforms are free.
 - `retime` names a connection by its arrival time before the move, and leaves out one whose wait
   changes while its grade doesn't.
-- In `holds`, each of a train's calls at one station has its own lateness, and a hold there is at the
-  call that departs.
+- In `holds`, each of a train's calls at one station has its own lateness, and a hold there is at
+  the call that departs.
 - `recovery_seconds` counts at a stop that has no arrival too. At a train's first stop it's allowed,
   and does nothing.
 - A connection that its hold saves can also be at risk from another hold. It's then in both of the

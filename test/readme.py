@@ -16,6 +16,6 @@ if not examples:
 
 for arguments, shown in examples:
     command = [os.environ["PROGRAM"], *arguments.split()]
-    printed = subprocess.run(command, cwd=project, check=True, capture_output=True, text=True).stdout
+    printed = subprocess.check_output(command, cwd=project, text=True)
     if printed != textwrap.dedent(shown):
         raise SystemExit(f"README.md doesn't show what `{arguments}` prints:\n{printed}")
